@@ -1,0 +1,19 @@
+# Notes
+
+## Open questions
+- **What should a line with a summer name and no dates mean, as in `EST5EDT`?** POSIX leaves it
+  open, and C libraries fill in the dates of the United States, which would be silently wrong for
+  `CET-1CEST`. It's refused, with an error of its own.
+- **Which year does a transition near midnight on New Year's Eve belong to?** It's listed under
+  its year in UTC, so each one is in exactly one year's list.
+
+## Rules that must always hold
+1. A line means what the notation says: offsets count westward, `M3.2.0` is the second Sunday of
+   March, and week five is the last. A line that can't be read is refused, and never guessed at.
+2. It's summer time exactly from each year's start to the end that follows it, in any year, whether
+   or not the new year comes between them.
+3. Converting an instant to local time and back always includes the original second.
+4. A local time that the clock never shows is a gap, and one that it shows twice gives both
+   instants. I'm never given an instant at which the clock shows something else.
+5. A year's transitions are all of its changes of offset, in order, and nothing else.
+6. No line, instant or year crashes or hangs my program.
