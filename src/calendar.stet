@@ -15,6 +15,10 @@ pub type Weekday = Int where 0 <= it <= 6
 
 pub fn is_leap_year(year: Int) -> Bool { year % 4 == 0 and (year % 100 != 0 or year % 400 == 0) }
 
+pub fn days_in_year(year: Int) -> Int {
+  if is_leap_year(year) { 366 } else { 365 }
+}
+
 pub fn days_in_month(year: Int, month: Month) -> Int {
   match month {
     2 => if is_leap_year(year) { 29 } else { 28 }
@@ -52,6 +56,10 @@ pub proof fn months_follow_each_other(year: WideYear, month: Month) {
   claim next == first_of_month(year, month) + days_in_month(year, month)
 }
 
+pub proof fn years_are_in_order(a: WideYear, b: WideYear) {
+  claim if a < b { first_of_year(a) + days_in_year(a) <= first_of_year(b) }
+}
+
 pub fn year_of(day: DayNumber) -> WideYear {
   claim first_of_year(result) <= day < first_of_year(result + 1)
 
@@ -59,6 +67,16 @@ pub fn year_of(day: DayNumber) -> WideYear {
   estimate = 1970 + (day * 400).floor_div(146_097)
   if day < first_of_year(estimate) { return estimate - 1 }
   if day < first_of_year(estimate + 1) { estimate } else { estimate + 1 }
+}
+
+pub fn month_of(year: WideYear, day: Int) -> Month {
+  require first_of_year(year) <= day < first_of_year(year) + days_in_year(year)
+
+  claim 0 <= day - first_of_month(year, result) < days_in_month(year, result)
+
+  // No month has more than 31 days, so this is the month or the one before it.
+  estimate = (day - first_of_year(year)) / 31 + 1
+  if estimate < 12 and day >= first_of_month(year, estimate + 1) { estimate + 1 } else { estimate }
 }
 
 // Day 0 was a Thursday.

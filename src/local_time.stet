@@ -1,0 +1,91 @@
+// What a calendar and a clock on the wall show, and the same as a count of seconds.
+
+import ./calendar { Month, days_in_month, first_of_month, seconds_per_day }
+
+// This covers every year that an instant can fall in, at any offset.
+pub type Year = Int where -150_000_000_000 <= it <= 150_000_000_000
+
+// The seconds from 1970-01-01 00:00:00 on the same clock. Any of these falls within a Year.
+pub type ClockSeconds = Int where -4_700_000_000_000_000_000 <= it <= 4_700_000_000_000_000_000
+
+pub type Day = Int where 1 <= it <= 31
+pub type Hour = Int where 0 <= it <= 23
+pub type MinuteOrSecond = Int where 0 <= it <= 59
+
+// A date and a time of day, in no particular zone. The year before 1 is 0.
+pub data LocalTime {
+  year: Year,
+  month: Month,
+  day: Day,
+  hour: Hour = 0,
+  minute: MinuteOrSecond = 0,
+  second: MinuteOrSecond = 0,
+} where day <= days_in_month(year, month)
+
+// Returns none if there's no such date or time, as with 30 February or 24:00.
+pub fn LocalTime.of(
+  year: Int,
+  month: Int,
+  day: Int,
+  hour: Int = 0,
+  minute: Int = 0,
+  second: Int = 0,
+) -> LocalTime? {
+  if day > days_in_month(year, try Month.of(month)) { return none }
+
+  LocalTime {
+    year: try Year.of(year),
+    month,
+    day: try Day.of(day),
+    hour: try Hour.of(hour),
+    minute: try MinuteOrSecond.of(minute),
+    second: try MinuteOrSecond.of(second),
+  }
+}
+
+LocalTime is Shown {
+  fn text(self) -> Text {
+    sign = if @year < 0 { "-" } else { "" }
+    date = "{sign}{@year.abs().zero_pad(4)}-{@month.zero_pad(2)}-{@day.zero_pad(2)}"
+    "{date} {@hour.zero_pad(2)}:{@minute.zero_pad(2)}:{@second.zero_pad(2)}"
+  }
+}
+
+pub fn to_seconds(local: LocalTime) -> Int {
+  day = first_of_month(local.year, local.month) + local.day - 1
+  day * seconds_per_day + local.hour * 3600 + local.minute * 60 + local.second
+}
+
+pub fn from_seconds(seconds: ClockSeconds) -> LocalTime {
+  claim to_seconds(result) == seconds
+
+  day = seconds.floor_div(seconds_per_day)
+  time = seconds.floor_mod(seconds_per_day)
+  year = calendar.year_of(day)
+  month = calendar.month_of(year, day)
+
+  LocalTime {
+    year,
+    month,
+    day: day - first_of_month(year, month) + 1,
+    hour: time / 3600,
+    minute: time % 3600 / 60,
+    second: time % 60,
+  }
+}
+
+// No two local times have the same count of seconds.
+pub proof fn seconds_identify(a: LocalTime, b: LocalTime) {
+  claim (to_seconds(a) == to_seconds(b)) == (a == b)
+
+  earlier_month_comes_first(a, b)
+  earlier_month_comes_first(b, a)
+}
+
+proof fn earlier_month_comes_first(a: LocalTime, b: LocalTime) {
+  claim if a.year < b.year or (a.year == b.year and a.month < b.month) {
+    first_of_month(a.year, a.month) + a.day <= first_of_month(b.year, b.month)
+  }
+
+  calendar.years_are_in_order(a.year, b.year)
+}

@@ -1,0 +1,36 @@
+import time
+
+fn shown(seconds: ClockSeconds) -> Text { "{from_seconds(seconds)}" }
+
+test shown {
+  0               => "1970-01-01 00:00:00"
+  -1              => "1969-12-31 23:59:59"
+  951_827_696     => "2000-02-29 12:34:56"
+  2_147_483_648   => "2038-01-19 03:14:08"
+  253_402_300_800 => "10000-01-01 00:00:00"
+  -62_167_219_201 => "-0001-12-31 23:59:59"
+}
+
+test "a date or a time that doesn't exist is refused" {
+  expect LocalTime.of(2027, 2, 29) is none and LocalTime.of(2100, 2, 29) is none
+  expect LocalTime.of(2027, 4, 31) is none and LocalTime.of(2027, 1, 0) is none
+  expect LocalTime.of(2027, 0, 1) is none and LocalTime.of(2027, 13, 1) is none
+  expect LocalTime.of(2027, 1, 1, 24) is none and LocalTime.of(2027, 1, 1, -1) is none
+  expect LocalTime.of(2027, 1, 1, 0, 60) is none and LocalTime.of(2027, 1, 1, 0, 0, 60) is none
+  expect LocalTime.of(Int.min_value(), 2, 1) is none
+}
+
+test "any other is accepted as it's given" (local: LocalTime) {
+  made = LocalTime.of(local.year, local.month, local.day, local.hour, local.minute, local.second)
+  expect made == local
+}
+
+type SecondOfDay = Int where 0 <= it < 86_400
+
+test "a count of seconds is split as std splits it" (day: time.DayNumber, second: SecondOfDay) {
+  moment = Moment.from_seconds(day * 86_400 + second)
+  date = time.date(moment)
+  clock = time.time_of_day(moment)
+  expected = LocalTime.of(date.year, date.month, date.day, clock.hour, clock.minute, clock.second)
+  expect from_seconds(moment.seconds()) == expected
+}
