@@ -8,8 +8,9 @@ part src/parser
 
 import scan { Scanner }
 import ./src/calendar
+import ./src/date_rule { DateRule }
 import ./src/local_time
-import ./src/summer { Schedule }
+import ./src/summer { Change, Schedule }
 
 pub type LocalTime = local_time.LocalTime
 pub type Year = local_time.Year

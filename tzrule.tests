@@ -17,6 +17,28 @@ test standard_of {
   " \tJST-9\r\n" => ("JST", 32_400)
 }
 
+fn summer_of(line: Str) -> Summer { parse(line).summer else panic("the line has no summer") }
+
+test "summer is an hour ahead and changes at 02:00, unless the line says otherwise" {
+  expect summer_of("EST5EDT,M3.2.0,M11.1.0") == Summer {
+    offset: Offset { name: "EDT", seconds_east: -14_400, is_summer: true },
+    schedule: Schedule {
+      start: Change { date: :weekday(3, 2, 0), time: 7200, offset_before: -18_000 },
+      end: Change { date: :weekday(11, 1, 0), time: 7200, offset_before: -14_400 },
+    },
+  }
+}
+
+test "a line can give the summer offset, the times and days of the year" {
+  expect summer_of("<+1030>-10:30<+11>-11,J365/-1:30,0/+167:59:59") == Summer {
+    offset: Offset { name: "+11", seconds_east: 39_600, is_summer: true },
+    schedule: Schedule {
+      start: Change { date: :julian(365), time: -5400, offset_before: 37_800 },
+      end: Change { date: :day_of_year(0), time: 604_799, offset_before: 39_600 },
+    },
+  }
+}
+
 fn refusal(line: Str) -> (Problem, Int)? {
   _ = parse(line) catch e { return (e.problem, e.position) }
   none
@@ -34,7 +56,46 @@ test "a bad offset is refused" {
   expect refusal("EST99999999999999999999999") == (:bad_offset, 3)
 }
 
+test "a bad summer name or offset is refused" {
+  expect refusal("EST5ED,M3.2.0,M11.1.0") == (:bad_name, 4)
+  expect refusal("EST5EDT25,M3.2.0,M11.1.0") == (:bad_offset, 7)
+}
+
+test "summer's dates are never guessed" {
+  expect refusal("EST5EDT") == (:missing_date, 7)
+  expect refusal("CET-1CEST-2") == (:missing_date, 11)
+  expect refusal("EST5EDT,M3.2.0") == (:missing_date, 14)
+}
+
+test "a bad date is refused" {
+  date = each(
+    "",
+    "M0.1.0",
+    "M13.1.0",
+    "M3.0.0",
+    "M3.6.0",
+    "M3.2.7",
+    "M3.2",
+    "M3",
+    "m3.2.0",
+    "J",
+    "J0",
+    "J366",
+    "366",
+    "-1",
+  )
+  expect refusal("EST5EDT,{date},M11.1.0") == (:bad_date, 8)
+  expect refusal("EST5EDT,M3.2.0,{date}") == (:bad_date, 15)
+}
+
+test "a bad time is refused" {
+  time = each("", "168", "-168", "2:60", "2:", "2:00:60", "0100")
+  expect refusal("EST5EDT,M3.2.0/{time},M11.1.0") == (:bad_time, 15)
+}
+
 test "nothing may follow the line" {
+  expect refusal("EST5,M3.2.0,M11.1.0") == (:extra_text, 4)
+  expect refusal("EST5EDT,M3.2.0,M11.1.0,J1") == (:extra_text, 22)
   expect refusal("EST5:00:00:00") == (:extra_text, 10)
   expect refusal("IST-5.5") == (:extra_text, 5)
   expect refusal("EST5\nCST6") == (:extra_text, 5)

@@ -1,12 +1,15 @@
 // Reads the notation of POSIX's TZ variable:
 //
-//   name offset
+//   name offset [name [offset] ,date[/time] ,date[/time]]
 
 part of tzrule
 
 pub table Problem | message: Str {
-  bad_name        | "expected a name of three or more letters, or one in angle brackets such as <+03>"
+  bad_name        | "expected a name of three or more characters, such as EST or <+03>"
   bad_offset      | "expected an offset of up to 24 hours, such as 5 or -5:30"
+  missing_date    | "expected a comma and a date, since summer time needs a start and an end"
+  bad_date        | "expected a date such as M3.2.0, a day from J1 to J365, or a day from 0 to 365"
+  bad_time        | "expected a time of up to 167 hours, such as 3 or 2:45"
   extra_text      | "expected the end of the line"
 }
 
@@ -16,6 +19,11 @@ pub data ParseError { problem: Problem, position: Size }
 ParseError is Shown {
   fn text(self) -> Text { "at byte {@position}: {@problem.message}" }
 }
+
+type WrittenOffset = Int where -25 * 3600 < it < 25 * 3600
+
+const default_summer_shift = 3600
+const default_change_time = 2 * 3600
 
 const whitespace = ascii_set(" \t\r\n")
 const digits = ascii_set_where(c => c is '0'..='9')
@@ -29,7 +37,51 @@ fn problem_here(scanner: Scanner, problem: Problem) -> ParseError {
 fn read_zone(edit scanner: Scanner) -> Zone {
   name = read_name(edit scanner)
   standard = Offset { name, seconds_east: read_offset(edit scanner), is_summer: false }
-  Zone { standard, summer: none }
+  has_summer = scanner.peek_byte() is some(byte) and (byte == '<' or letters.has(byte))
+  if not has_summer { return Zone { standard, summer: none } }
+  Zone { standard, summer: read_summer(edit scanner, standard.seconds_east) }
+}
+
+fn read_summer(edit scanner: Scanner, standard_east: WrittenOffset) -> Summer {
+  name = read_name(edit scanner)
+  has_offset = scanner.peek_byte() is some('+' | '-' | '0'..='9')
+  seconds_east = if has_offset {
+    read_offset(edit scanner)
+  } else {
+    standard_east + default_summer_shift
+  }
+
+  start = read_change(edit scanner, standard_east)
+  end = read_change(edit scanner, seconds_east)
+  Summer {
+    offset: Offset { name, seconds_east, is_summer: true },
+    schedule: Schedule { start, end },
+  }
+}
+
+// C libraries fill in missing dates with those of the United States, which are wrong elsewhere.
+fn read_change(edit scanner: Scanner, offset_before: OffsetSeconds) -> Change {
+  if not scanner.eat(",") { fail problem_here(scanner, :missing_date) }
+  date_error = problem_here(scanner, :bad_date)
+  date = read_date(edit scanner) else fail date_error
+  if not scanner.eat("/") {
+    return Change { date, time: default_change_time, offset_before }
+  }
+
+  time_error = problem_here(scanner, :bad_time)
+  time = read_duration(edit scanner, 167) else fail time_error
+  Change { date, time, offset_before }
+}
+
+fn read_date(edit scanner: Scanner) -> DateRule? {
+  if scanner.eat("J") { return :julian(try read_number(edit scanner, 1, 365)) }
+  if not scanner.eat("M") { return :day_of_year(try read_number(edit scanner, 0, 365)) }
+
+  month = try read_number(edit scanner, 1, 12)
+  if not scanner.eat(".") { return none }
+  week = try read_number(edit scanner, 1, 5)
+  if not scanner.eat(".") { return none }
+  :weekday(month, week, try read_number(edit scanner, 0, 6))
 }
 
 // A shorter name is refused because C libraries disagree about it. Some silently fall back to UTC.
@@ -42,9 +94,7 @@ fn read_name(edit scanner: Scanner) -> Text {
 }
 
 // Returns seconds east of UTC, though the line counts westward.
-fn read_offset(edit scanner: Scanner) -> Int {
-  claim if succeeds { -25 * 3600 < result < 25 * 3600 }
-
+fn read_offset(edit scanner: Scanner) -> WrittenOffset {
   error = problem_here(scanner, :bad_offset)
   seconds_west = read_duration(edit scanner, 24) else fail error
   -seconds_west
@@ -64,13 +114,13 @@ fn read_duration(edit scanner: Scanner, max_hours: u8) -> Int? {
   if is_negative { -total } else { total }
 }
 
-// A number can't have more digits than its limit does. Otherwise "0015", which was surely meant as
-// hours and minutes, would be read as 15 hours.
+// Leading zeros may pad a number to two digits, or three if it can need them. With more, "0015",
+// which was surely meant as hours and minutes, would be read as 15 hours.
 fn read_number(edit scanner: Scanner, low: Int, high: Int) -> Int? {
   claim if result is some(number) { low <= number <= high }
 
   text = scanner.eat_while(digits)
   number = try text.parse_digits(10)
-  max_digits = if high < 10 { 1 } else if high < 100 { 2 } else { 3 }
+  max_digits = if high < 100 { 2 } else { 3 }
   if text.size <= max_digits and low <= number <= high { number } else { none }
 }
