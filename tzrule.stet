@@ -10,7 +10,11 @@ import scan { Scanner }
 import ./src/calendar
 import ./src/date_rule { DateRule }
 import ./src/local_time
-import ./src/summer { Change, Schedule }
+import ./src/summer { Change, Schedule, WideInstant }
+
+// Seconds since the start of 1970 in UTC, without leap seconds, as Moment.seconds() returns. The
+// range is about 146 billion years each way, which leaves room in an Int to add any offset.
+pub type Instant = Int where -(1 << 62) <= it <= 1 << 62
 
 pub type LocalTime = local_time.LocalTime
 pub type Year = local_time.Year
@@ -44,4 +48,27 @@ pub fn parse(line: Str) -> Zone fails ParseError {
   scanner.skip_while(whitespace)
   if not scanner.is_at_end() { fail problem_here(scanner, :extra_text) }
   zone
+}
+
+pub fn Zone.offset_at(self, instant: Instant) -> read Offset {
+  claim terminates
+
+  @offset_in_force(instant)
+}
+
+// Returns what the zone's clocks show at this instant.
+pub fn Zone.to_local(self, instant: Instant) -> LocalTime {
+  claim local_time.to_seconds(result) == instant + @offset_at(instant).seconds_east
+  claim terminates
+
+  local_time.from_seconds(instant + @offset_at(instant).seconds_east)
+}
+
+// This also takes the instants of the few years that a LocalTime can name and an Instant can't.
+fn Zone.offset_in_force(self, instant: WideInstant) -> read Offset {
+  if @summer is some(daylight) and daylight.schedule.is_summer(instant) {
+    daylight.offset
+  } else {
+    @standard
+  }
 }

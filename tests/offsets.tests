@@ -1,0 +1,34 @@
+import tzrule
+import ./helpers { at, new_york, sydney }
+
+fn clock(line: Str, utc: Str) -> Text {
+  zone = tzrule.parse(line)
+  "{zone.to_local(at(utc))} {zone.offset_at(at(utc)).name}"
+}
+
+test clock {
+  "JST-9", "2026-12-31 15:00:00"   => "2027-01-01 00:00:00 JST"
+  "NST3:30", "1970-01-01 00:00:00" => "1969-12-31 20:30:00 NST"
+  new_york, "2027-03-14 06:59:59"  => "2027-03-14 01:59:59 EST"
+  new_york, "2027-03-14 07:00:00"  => "2027-03-14 03:00:00 EDT"
+  new_york, "2027-11-07 05:59:59"  => "2027-11-07 01:59:59 EDT"
+  new_york, "2027-11-07 06:00:00"  => "2027-11-07 01:00:00 EST"
+  new_york, "1900-07-01 12:00:00"  => "1900-07-01 08:00:00 EDT"
+  sydney, "2026-12-31 12:59:59"    => "2026-12-31 23:59:59 AEDT"
+  sydney, "2026-12-31 13:00:00"    => "2027-01-01 00:00:00 AEDT"
+  sydney, "2027-07-01 00:00:00"    => "2027-07-01 10:00:00 AEST"
+}
+
+test "Ireland's second name is its winter time" {
+  dublin = tzrule.parse("IST-1GMT0,M10.5.0,M3.5.0/1")
+  expect dublin.offset_at(at("2027-01-07 12:00:00"))
+    == tzrule.Offset { name: "GMT", seconds_east: 0, is_summer: true }
+  expect dublin.offset_at(at("2027-07-07 12:00:00"))
+    == tzrule.Offset { name: "IST", seconds_east: 3600, is_summer: false }
+}
+
+test "the first and last instants have local times" {
+  zone = tzrule.parse(new_york)
+  expect "{zone.to_local(1 << 62)}" == "146138514283-06-19 03:45:04"
+  expect "{zone.to_local(-(1 << 62))}" == "-146138510344-07-14 12:14:56"
+}
