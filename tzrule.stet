@@ -34,9 +34,12 @@ pub data Offset {
   is_summer: Bool,
 }
 
-type Summer { offset: Offset, schedule: Schedule }
+// A change of the clocks. `at` is the first second of the new offset.
+pub data Transition { at: Int, before: Offset, after: Offset }
 
-pub type Zone { standard: Offset, summer: Summer? }
+type Summer { offset: Offset, schedule: Schedule } where offset.is_summer
+
+pub type Zone { standard: Offset, summer: Summer? } where not standard.is_summer
 
 // Reads a line such as "JST-9" or "EST5EDT,M3.2.0,M11.1.0". Whitespace around it is ignored.
 pub fn parse(line: Str) -> Zone fails ParseError {
@@ -62,6 +65,40 @@ pub fn Zone.to_local(self, instant: Instant) -> LocalTime {
   claim terminates
 
   local_time.from_seconds(instant + @offset_at(instant).seconds_east)
+}
+
+// Returns the changes that fall within this year in UTC, earliest first. There are usually two, and
+// none if the zone has no summer time or has it all year.
+pub fn Zone.transitions(self, year: Year) -> List<Transition> {
+  claim every transition in result {
+    summer.is_in_year(transition.at, year) and @has_transition(transition)
+  }
+
+  claim every instant: Int {
+    if summer.is_in_year(instant, year)
+        and @offset_in_force(instant) != @offset_in_force(instant - 1) {
+      result.any(transition => transition.at == instant)
+    }
+  }
+
+  claim every i in 1..result.size { result[i - 1].at < result[i].at }
+  claim terminates
+
+  daylight = @summer else return []
+  daylight.schedule.switches_in(year).map(at => @transition_at(at))
+}
+
+fn Zone.transition_at(self, at: Int) -> Transition {
+  require -4_900_000_000_000_000_000 <= at <= 4_900_000_000_000_000_000
+
+  Transition { at, before: @offset_in_force(at - 1), after: @offset_in_force(at) }
+}
+
+// Whether the offset really changes as the transition says.
+spec fn Zone.has_transition(self, transition: Transition) -> Bool {
+  transition.before != transition.after
+    and transition.before == @offset_in_force(transition.at - 1)
+    and transition.after == @offset_in_force(transition.at)
 }
 
 // This also takes the instants of the few years that a LocalTime can name and an Instant can't.

@@ -2,6 +2,7 @@
 
 import ./calendar { WideYear, first_of_year, seconds_per_day, year_of }
 import ./date_rule { DateRule }
+import ./local_time { Year }
 
 // A line can write up to 24:59:59 either way, and summer time may add an hour to that.
 pub type OffsetSeconds = Int where -26 * 3600 < it < 26 * 3600
@@ -42,4 +43,91 @@ pub fn Schedule.is_summer(self, instant: WideInstant) -> Bool {
     or @summer_has(now - 1, instant)
     or @summer_has(now + 1, instant)
     or @summer_has(now - 2, instant)
+}
+
+// Whether the instant falls in this year in UTC.
+pub fn is_in_year(instant: Int, year: Year) -> Bool {
+  first_of_year(year) * seconds_per_day <= instant < first_of_year(year + 1) * seconds_per_day
+}
+
+// Returns the instants of this year, in UTC, at which summer time begins or ends.
+pub fn Schedule.switches_in(self, year: Year) -> List<Int> {
+  claim every instant in result { @switches_at(instant, year) }
+  claim every instant: Int {
+    if @switches_at(instant, year) { result.has(instant) }
+  }
+
+  claim every i in 1..result.size { result[i - 1] < result[i] }
+
+  // A change does nothing where two summers meet or overlap, so each one is tested.
+  var switches = @changes_around(year).filter(instant => @switches_at(instant, year))
+  switches.sort()
+  switches.dedup()
+  switches
+}
+
+// A neighboring year's change may fall in this one.
+fn Schedule.changes_around(self, year: Year) -> [Int; 6] {
+  claim every instant: Int {
+    if @switches_at(instant, year) { result.has(instant) }
+  }
+
+  prove every instant: Int {
+    if @switches_at(instant, year) { @start.is_near(instant, year) or @end.is_near(instant, year) }
+  } by {
+    switch_is_a_change(self, instant, year)
+  }
+
+  [
+    @start.instant_in(year - 1),
+    @end.instant_in(year - 1),
+    @start.instant_in(year),
+    @end.instant_in(year),
+    @start.instant_in(year + 1),
+    @end.instant_in(year + 1),
+  ]
+}
+
+fn Schedule.switches_at(self, instant: Int, year: Year) -> Bool {
+  is_in_year(instant, year) and @is_summer(instant) != @is_summer(instant - 1)
+}
+
+// Whether the instant is this change's, in the year or a neighboring one.
+spec fn Change.is_near(self, instant: Int, year: Year) -> Bool {
+  instant == @instant_in(year - 1)
+    or instant == @instant_in(year)
+    or instant == @instant_in(year + 1)
+}
+
+proof fn change_stays_near(change: Change, own_year: WideYear, year: Year) {
+  claim if is_in_year(change.instant_in(own_year), year) { year - 1 <= own_year <= year + 1 }
+
+  calendar.years_are_in_order(own_year, year - 1)
+  calendar.years_are_in_order(year + 2, own_year)
+}
+
+proof fn edge_is_a_change(schedule: Schedule, instant: Int, year: Year, own_year: PeriodYear) {
+  require is_in_year(instant, year)
+
+  claim if schedule.summer_has(own_year, instant) != schedule.summer_has(own_year, instant - 1) {
+    schedule.start.is_near(instant, year) or schedule.end.is_near(instant, year)
+  }
+
+  change_stays_near(schedule.start, own_year, year)
+  change_stays_near(schedule.end, own_year, year)
+  change_stays_near(schedule.end, own_year + 1, year)
+}
+
+proof fn switch_is_a_change(schedule: Schedule, instant: Int, year: Year) {
+  require schedule.switches_at(instant, year)
+
+  claim schedule.start.is_near(instant, year) or schedule.end.is_near(instant, year)
+
+  prove every own_year: PeriodYear {
+    if schedule.summer_has(own_year, instant) != schedule.summer_has(own_year, instant - 1) {
+      schedule.start.is_near(instant, year) or schedule.end.is_near(instant, year)
+    }
+  } by {
+    edge_is_a_change(schedule, instant, year, own_year)
+  }
 }
