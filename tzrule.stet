@@ -10,7 +10,7 @@ import scan { Scanner }
 import ./src/calendar
 import ./src/date_rule { DateRule }
 import ./src/local_time
-import ./src/summer { Change, Schedule, WideInstant }
+import ./src/summer { Change, Schedule, WideInstant, widest_instant }
 
 // Seconds since the start of 1970 in UTC, without leap seconds, as Moment.seconds() returns. The
 // range is about 146 billion years each way, which leaves room in an Int to add any offset.
@@ -36,6 +36,19 @@ pub data Offset {
 
 // A change of the clocks. `at` is the first second of the new offset.
 pub data Transition { at: Int, before: Offset, after: Offset }
+
+// When a zone's clocks show some local time. A repeated one has the earlier instant first, and a
+// gap has the transition at which the clocks jumped over it.
+pub type Resolution = unique(Int) | repeated(Int, Int) | gap(Transition)
+
+// Returns the instants at which the clocks show the time, earliest first. A gap has none.
+pub fn Resolution.instants(self) -> List<Int> {
+  match self {
+    :unique(instant) => [instant]
+    :repeated(earlier, later) => [earlier, later]
+    :gap(_) => []
+  }
+}
 
 type Summer { offset: Offset, schedule: Schedule } where offset.is_summer
 
@@ -64,7 +77,60 @@ pub fn Zone.to_local(self, instant: Instant) -> LocalTime {
   claim local_time.to_seconds(result) == instant + @offset_at(instant).seconds_east
   claim terminates
 
-  local_time.from_seconds(instant + @offset_at(instant).seconds_east)
+  local_time.from_seconds(@clock_at(instant))
+}
+
+// Says whether a local time is unique, repeated or skipped, and when it happens.
+pub fn Zone.resolve(self, local: LocalTime) -> Resolution {
+  spec shown = local_time.to_seconds(local)
+
+  // It gives every instant at which the clocks show this time, and no other.
+  claim every instant: WideInstant {
+    result.instants().has(instant) == (@clock_at(instant) == shown)
+  }
+
+  claim every instant in result.instants() { @clock_at(instant) == shown }
+  claim if result is :repeated(earlier, later) { earlier < later }
+
+  // A gap's transition is a real one, and takes the clocks past this time.
+  claim if result is :gap(jump) {
+    @has_transition(jump) and @clock_at(jump.at - 1) < shown < @clock_at(jump.at)
+  }
+
+  claim terminates
+
+  // There are only two offsets, so only two instants could show this time.
+  clock = local_time.to_seconds(local)
+  by_standard = clock - @standard.seconds_east
+  by_summer = clock - (@summer?.offset.seconds_east else @standard.seconds_east)
+  earlier = min(by_standard, by_summer)
+  later = max(by_standard, by_summer)
+
+  match (@clock_at(earlier) == clock, @clock_at(later) == clock) {
+    (true, true) if earlier < later => :repeated(earlier, later)
+    (true, _) => :unique(earlier)
+    (false, true) => :unique(later)
+    (false, false) => :gap(@jump_over(clock, earlier, later))
+  }
+}
+
+// Finds the second at which the clocks pass a time that they never show, by bisection.
+fn Zone.jump_over(self, clock: Int, from: WideInstant, to: WideInstant) -> Transition {
+  proved require from < to < from + 52 * 3600  // No two offsets are further apart than this.
+  proved require @clock_at(from) < clock < @clock_at(to)
+  proved require every instant in from..=to { @clock_at(instant) != clock }
+
+  claim @has_transition(result) and @clock_at(result.at - 1) < clock < @clock_at(result.at)
+
+  var before = from, after = to
+  while after - before > 1 {
+    invariant from <= before < after <= to and @clock_at(before) < clock < @clock_at(after)
+
+    middle = before + (after - before) / 2
+    if @clock_at(middle) < clock { before = middle } else { after = middle }
+  }
+
+  @transition_at(after)
 }
 
 // Returns the changes that fall within this year in UTC, earliest first. There are usually two, and
@@ -89,16 +155,22 @@ pub fn Zone.transitions(self, year: Year) -> List<Transition> {
 }
 
 fn Zone.transition_at(self, at: Int) -> Transition {
-  require -4_900_000_000_000_000_000 <= at <= 4_900_000_000_000_000_000
+  require -widest_instant < at <= widest_instant
 
   Transition { at, before: @offset_in_force(at - 1), after: @offset_in_force(at) }
 }
 
 // Whether the offset really changes as the transition says.
 spec fn Zone.has_transition(self, transition: Transition) -> Bool {
-  transition.before != transition.after
+  -widest_instant < transition.at <= widest_instant
+    and transition.before != transition.after
     and transition.before == @offset_in_force(transition.at - 1)
     and transition.after == @offset_in_force(transition.at)
+}
+
+// Returns the local time as a count of seconds.
+fn Zone.clock_at(self, instant: WideInstant) -> Int {
+  instant + @offset_in_force(instant).seconds_east
 }
 
 // This also takes the instants of the few years that a LocalTime can name and an Instant can't.

@@ -13,8 +13,10 @@ pub type ChangeTime = Int where -168 * 3600 < it < 168 * 3600
 // A year whose neighbors are WideYears too.
 pub type PeriodYear = Int where -200_000_000_000 <= it <= 200_000_000_000
 
+pub const widest_instant = 5_000_000_000_000_000_000
+
 // An instant, or a guess at one that was made from a local time.
-pub type WideInstant = Int where -5_000_000_000_000_000_000 <= it <= 5_000_000_000_000_000_000
+pub type WideInstant = Int where -widest_instant <= it <= widest_instant
 
 // A yearly change of the clocks. Its time is read on the clock as it was before the change.
 pub data Change { date: DateRule, time: ChangeTime, offset_before: OffsetSeconds }
