@@ -17,3 +17,15 @@
    instants. I'm never given an instant at which the clock shows something else.
 5. A year's transitions are all of its changes of offset, in order, and nothing else.
 6. No line, instant or year crashes or hangs my program.
+
+## Other rules
+- Whitespace around a line, such as a final newline, is ignored. Whitespace inside it is refused.
+- A number may be padded with zeros to two digits, or three for a day of the year or a transition's
+  hour. So `-0530` and `/0100` are refused, and not read as hours.
+- `is_summer` means the line's second name, even if that's behind the first, as in Ireland's line.
+- If both names have the same offset, each change of name is a transition, but nothing is skipped
+  or repeated.
+- In a common year, the plain day 365 is 1 January of the next year.
+- A summer that ends at the instant it starts never happens. Nor does one that starts after the next
+  year's end. Summers that overlap run together.
+- The year before 1 is 0, and the one before that prints as `-0001`. There's no second 60.

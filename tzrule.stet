@@ -50,9 +50,11 @@ pub fn Resolution.instants(self) -> List<Int> {
   }
 }
 
-type Summer { offset: Offset, schedule: Schedule } where offset.is_summer
+data Summer { offset: Offset, schedule: Schedule } where offset.is_summer
 
 pub type Zone { standard: Offset, summer: Summer? } where not standard.is_summer
+
+pub Zone is Equal
 
 // Reads a line such as "JST-9" or "EST5EDT,M3.2.0,M11.1.0". Whitespace around it is ignored.
 pub fn parse(line: Str) -> Zone fails ParseError {
@@ -67,6 +69,12 @@ pub fn parse(line: Str) -> Zone fails ParseError {
 }
 
 pub fn Zone.offset_at(self, instant: Instant) -> read Offset {
+  claim if @summer is some(daylight) and daylight.covers(instant) {
+    result == daylight.offset
+  } else {
+    result == @standard
+  }
+
   claim terminates
 
   @offset_in_force(instant)
@@ -158,6 +166,11 @@ fn Zone.transition_at(self, at: Int) -> Transition {
   require -widest_instant < at <= widest_instant
 
   Transition { at, before: @offset_in_force(at - 1), after: @offset_in_force(at) }
+}
+
+// Whether the instant is in the summer of any year at all.
+spec fn Summer.covers(self, instant: Int) -> Bool {
+  any year: summer.PeriodYear { @schedule.summer_has(year, instant) }
 }
 
 // Whether the offset really changes as the transition says.

@@ -32,3 +32,8 @@ test "the first and last instants have local times" {
   expect "{zone.to_local(1 << 62)}" == "146138514283-06-19 03:45:04"
   expect "{zone.to_local(-(1 << 62))}" == "-146138510344-07-14 12:14:56"
 }
+
+test "zones are equal if their lines spell the same rule" {
+  expect tzrule.parse(new_york) == tzrule.parse("<EST>+05EDT4,M3.2.0/2,M11.1.0/02:00:00")
+  expect tzrule.parse(new_york) != tzrule.parse("EST5EDT,M3.2.0,M11.1.0/3")
+}
