@@ -103,9 +103,6 @@ spec fn Change.is_near(self, instant: Int, year: Year) -> Bool {
 
 proof fn change_stays_near(change: Change, own_year: WideYear, year: Year) {
   claim if is_in_year(change.instant_in(own_year), year) { year - 1 <= own_year <= year + 1 }
-
-  calendar.years_are_in_order(own_year, year - 1)
-  calendar.years_are_in_order(year + 2, own_year)
 }
 
 proof fn edge_is_a_change(schedule: Schedule, instant: Int, year: Year, own_year: PeriodYear) {
@@ -115,6 +112,7 @@ proof fn edge_is_a_change(schedule: Schedule, instant: Int, year: Year, own_year
     schedule.start.is_near(instant, year) or schedule.end.is_near(instant, year)
   }
 
+  // A summer has three possible edges: its start, its own year's end and the next year's end.
   change_stays_near(schedule.start, own_year, year)
   change_stays_near(schedule.end, own_year, year)
   change_stays_near(schedule.end, own_year + 1, year)
