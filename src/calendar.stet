@@ -13,13 +13,21 @@ pub type Month = Int where 1 <= it <= 12
 // Sunday is 0, as it is in a rule.
 pub type Weekday = Int where 0 <= it <= 6
 
-pub fn is_leap_year(year: Int) -> Bool { year % 4 == 0 and (year % 100 != 0 or year % 400 == 0) }
+pub fn is_leap_year(year: Int) -> Bool {
+  claim result == (year.floor_mod(4) == 0 and year.floor_mod(400) is not 100 | 200 | 300)
+
+  year % 4 == 0 and (year % 100 != 0 or year % 400 == 0)
+}
 
 pub fn days_in_year(year: Int) -> Int {
   if is_leap_year(year) { 366 } else { 365 }
 }
 
 pub fn days_in_month(year: Int, month: Month) -> Int {
+  spec february = if is_leap_year(year) { 29 } else { 28 }
+
+  claim result == [31, february, 31, 30, 31, 30, 31, 31, 30, 31, 30, 31][month - 1]
+
   match month {
     2 => if is_leap_year(year) { 29 } else { 28 }
     4 | 6 | 9 | 11 => 30
@@ -79,5 +87,12 @@ pub fn month_of(year: WideYear, day: Int) -> Month {
   if estimate < 12 and day >= first_of_month(year, estimate + 1) { estimate + 1 } else { estimate }
 }
 
-// Day 0 was a Thursday.
 pub fn weekday_of(day: Int) -> Weekday { (day.floor_mod(7) + 4) % 7 }
+
+// Day 0 was a Thursday, and Sunday follows Saturday, which fixes the weekday of every day.
+pub proof fn weekdays_follow_each_other(day: Int, next: Int) {
+  require next == day + 1
+
+  claim weekday_of(0) == 4
+  claim weekday_of(next) == if weekday_of(day) == 6 { 0 } else { weekday_of(day) + 1 }
+}

@@ -31,6 +31,16 @@ pub fn LocalTime.of(
   minute: Int = 0,
   second: Int = 0,
 ) -> LocalTime? {
+  spec is_date = 1 <= month <= 12 and 1 <= day <= days_in_month(year, month)
+  spec is_time = 0 <= hour < 24 and 0 <= minute < 60 and 0 <= second < 60
+
+  claim (result is not none)
+    == (is_date and is_time and -150_000_000_000 <= year <= 150_000_000_000)
+  claim if result is some(local) {
+    (local.year, local.month, local.day) == (year, month, day)
+      and (local.hour, local.minute, local.second) == (hour, minute, second)
+  }
+
   if day > days_in_month(year, try Month.of(month)) { return none }
 
   LocalTime {
@@ -72,6 +82,35 @@ pub fn from_seconds(seconds: ClockSeconds) -> LocalTime {
     minute: time % 3600 / 60,
     second: time % 60,
   }
+}
+
+// The count is 0 as 1970 begins, and goes up by one with each tick, which fixes it for every time.
+pub proof fn seconds_follow_each_other(now: LocalTime, next: LocalTime) {
+  claim to_seconds(LocalTime { year: 1970, month: 1, day: 1 }) == 0
+  claim if ticks_to(now, next) { to_seconds(next) == to_seconds(now) + 1 }
+}
+
+// Whether a calendar and a clock that show one time show the other a second later.
+spec fn ticks_to(now: LocalTime, next: LocalTime) -> Bool {
+  date = (next.year, next.month, next.day)
+  time = (next.hour, next.minute, next.second)
+  today = (now.year, now.month, now.day)
+  if now.second < 59 {
+    return date == today and time == (now.hour, now.minute, now.second + 1)
+  }
+
+  if now.minute < 59 {
+    return date == today and time == (now.hour, now.minute + 1, 0)
+  }
+
+  if now.hour < 23 { return date == today and time == (now.hour + 1, 0, 0) }
+
+  if time != (0, 0, 0) { return false }
+  if now.day < days_in_month(now.year, now.month) {
+    return date == (now.year, now.month, now.day + 1)
+  }
+
+  if now.month < 12 { date == (now.year, now.month + 1, 1) } else { date == (now.year + 1, 1, 1) }
 }
 
 // No two local times have the same count of seconds.
