@@ -53,6 +53,11 @@ pub fn Resolution.instants(self) -> List<Int> {
 data Summer { offset: Offset, schedule: Schedule } where offset.is_summer
 
 pub type Zone { standard: Offset, summer: Summer? } where not standard.is_summer
+  // A summer's start is read on the standard clock, and its end on the summer clock.
+  claim if @summer is some(daylight) {
+    daylight.schedule.start.offset_before == @standard.seconds_east
+      and daylight.schedule.end.offset_before == daylight.offset.seconds_east
+  }
 
 pub Zone is Equal
 
@@ -69,7 +74,9 @@ pub fn parse(line: Str) -> Zone fails ParseError {
 }
 
 pub fn Zone.offset_at(self, instant: Instant) -> read Offset {
-  claim if @summer is some(daylight) and daylight.covers(instant) {
+  spec is_summer = any year: summer.PeriodYear { @is_in_summer_of(year, instant) }
+
+  claim if @summer is some(daylight) and is_summer {
     result == daylight.offset
   } else {
     result == @standard
@@ -168,9 +175,19 @@ fn Zone.transition_at(self, at: Int) -> Transition {
   Transition { at, before: @offset_in_force(at - 1), after: @offset_in_force(at) }
 }
 
-// Whether the instant is in the summer of any year at all.
-spec fn Summer.covers(self, instant: Int) -> Bool {
-  any year: summer.PeriodYear { @schedule.summer_has(year, instant) }
+// A year's summer, as someone with both of the zone's clocks would tell it. It lasts from when the
+// standard clock shows the start until the summer clock shows the end, or the next year's end if it
+// was already past this year's. This checks `summer_has` and `instant_in`, so it mustn't call them.
+spec fn Zone.is_in_summer_of(self, year: summer.PeriodYear, instant: Int) -> Bool {
+  daylight = @summer else return false
+  standard_clock = instant + @standard.seconds_east
+  summer_clock = instant + daylight.offset.seconds_east
+  since_start = standard_clock - daylight.schedule.start.reading_in(year)
+  end = daylight.schedule.end
+  was_past_end = summer_clock - since_start > end.reading_in(year)
+
+  since_start >= 0
+    and summer_clock < if was_past_end { end.reading_in(year + 1) } else { end.reading_in(year) }
 }
 
 // Whether the offset really changes as the transition says.

@@ -22,7 +22,14 @@ pub type WideInstant = Int where -widest_instant <= it <= widest_instant
 pub data Change { date: DateRule, time: ChangeTime, offset_before: OffsetSeconds }
 
 pub fn Change.instant_in(self, year: WideYear) -> Int {
+  claim result + @offset_before == @reading_in(year)
+
   @date.day_in(year) * seconds_per_day + @time - @offset_before
+}
+
+// What a clock shows when the change is due, as a count of seconds.
+pub spec fn Change.reading_in(self, year: WideYear) -> Int {
+  @date.day_in(year) * 24 * 60 * 60 + @time
 }
 
 pub data Schedule { start: Change, end: Change }
@@ -30,6 +37,12 @@ pub data Schedule { start: Change, end: Change }
 // Whether the instant is in the summer that starts in this year. If the year's own end comes before
 // its start, that summer lasts until the next year's end.
 pub fn Schedule.summer_has(self, year: PeriodYear, instant: Int) -> Bool {
+  spec started = @start.instant_in(year)
+  spec has_ended =
+    started <= @end.instant_in(year) <= instant or @end.instant_in(year + 1) <= instant
+
+  claim result == (started <= instant and not has_ended)
+
   start = @start.instant_in(year)
   end = @end.instant_in(year)
   start <= instant < if start <= end { end } else { @end.instant_in(year + 1) }
