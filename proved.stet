@@ -1,8 +1,8 @@
-// Laws about several calls, in terms of what callers can see. Nothing imports this file.
+// Laws about several calls, and harm that must never happen. Nothing imports this file.
 
-import ./src/calendar
+import ./src/calendar { WideYear }
 import ./src/local_time
-import ./src/summer
+import ./src/summer { Change, PeriodYear, Schedule }
 import ./tzrule { Instant, LocalTime, Year, Zone }
 
 // Converting an instant to local time and back always includes the original second.
@@ -26,4 +26,30 @@ pub proof fn a_year_is_that_of_utc(instant: local_time.ClockSeconds, year: Year)
 
   calendar.years_are_in_order(shown, year)
   calendar.years_are_in_order(year, shown)
+}
+
+// The clocks never go to summer time except at a start, or leave it except at an end. So the new
+// year can't move them by itself.
+pub proof fn clocks_change_only_when_due(schedule: Schedule, instant: Instant) {
+  spec was_summer = schedule.is_summer(instant - 1)
+  spec is_summer = schedule.is_summer(instant)
+
+  claim if is_summer and not was_summer {
+    any year: WideYear { schedule.start.instant_in(year) == instant }
+  }
+
+  claim if was_summer and not is_summer {
+    any year: WideYear { schedule.end.instant_in(year) == instant }
+  }
+}
+
+// Nobody is left on summer time between an end and the next start, in the north or in the south.
+pub proof fn winter_is_on_standard_time(schedule: Schedule, year: Year, instant: Instant) {
+  spec start = schedule.start.instant_in(year)
+  spec end = schedule.end.instant_in(year)
+  spec next_start = schedule.start.instant_in(year + 1)
+
+  claim if start <= end <= instant < next_start or end <= instant < start {
+    not schedule.is_summer(instant)
+  }
 }
