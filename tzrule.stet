@@ -10,6 +10,7 @@ import scan { Scanner }
 import ./src/calendar
 import ./src/date_rule { DateRule }
 import ./src/local_time
+import ./src/notation
 import ./src/summer { Change, Schedule, WideInstant, widest_instant }
 
 // Seconds since the start of 1970 in UTC, without leap seconds, as Moment.seconds() returns. The
@@ -63,6 +64,12 @@ pub Zone is Equal
 
 // Reads a line such as "JST-9" or "EST5EDT,M3.2.0,M11.1.0". Whitespace around it is ignored.
 pub fn parse(line: Str) -> Zone fails ParseError {
+  // Every line in the notation is accepted, and means what it says.
+  claim if notation.line(line) returns written { succeeds and result.means(written) }
+
+  // Any other is refused, for its first fault.
+  claim if notation.line(line) fails refusal { fails error and error.reports(refusal, line) }
+
   claim terminates
 
   var scanner = scan.new(line)
@@ -71,6 +78,38 @@ pub fn parse(line: Str) -> Zone fails ParseError {
   scanner.skip_while(whitespace)
   if not scanner.is_at_end() { fail problem_here(scanner, :extra_text) }
   zone
+}
+
+// Whether this is the zone that the line describes. Its offsets count westward.
+spec fn Zone.means(self, line: notation.Line) -> Bool {
+  @standard.name == line.name
+    and @standard.seconds_east == -line.seconds_west
+    and if line.summer is some(written) {
+      @summer is some(daylight) and daylight.means(written, line.seconds_west)
+    } else {
+      @summer is none
+    }
+}
+
+// Summer is an hour less far west, unless the line says otherwise. Its start is read on the
+// standard clock, and its end on the summer clock.
+spec fn Summer.means(self, written: notation.Summer, standard_west: Int) -> Bool {
+  summer_west = written.seconds_west else (standard_west - 60 * 60)
+  @offset.name == written.name
+    and @offset.seconds_east == -summer_west
+    and change_means(@schedule.start, written.start, -standard_west)
+    and change_means(@schedule.end, written.end, -summer_west)
+}
+
+// A change is at 02:00, unless the line says otherwise.
+spec fn change_means(change: Change, written: notation.Change, clock_east: Int) -> Bool {
+  change.date == written.date
+    and change.time == (written.time else (2 * 60 * 60))
+    and change.offset_before == clock_east
+}
+
+spec fn ParseError.reports(self, refusal: notation.Refusal, line: Str) -> Bool {
+  @problem == refusal.problem and @position == line.size - refusal.bytes_left
 }
 
 pub fn Zone.offset_at(self, instant: Instant) -> read Offset {

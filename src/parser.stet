@@ -35,6 +35,15 @@ fn problem_here(scanner: Scanner, problem: Problem) -> ParseError {
 }
 
 fn read_zone(edit scanner: Scanner) -> Zone {
+  claim scanner.text == old scanner.text
+  claim if notation.zone(old scanner.rest) returns (written, rest) {
+    succeeds and result.means(written) and scanner.rest == rest
+  }
+
+  claim if notation.zone(old scanner.rest) fails refusal {
+    fails error and error.reports(refusal, scanner.text)
+  }
+
   name = read_name(edit scanner)
   standard = Offset { name, seconds_east: read_offset(edit scanner), is_summer: false }
   has_summer = scanner.peek_byte() is some(byte) and (byte == '<' or letters.has(byte))
@@ -43,6 +52,15 @@ fn read_zone(edit scanner: Scanner) -> Zone {
 }
 
 fn read_summer(edit scanner: Scanner, standard_east: WrittenOffset) -> Summer {
+  claim scanner.text == old scanner.text
+  claim if notation.summer(old scanner.rest) returns (written, rest) {
+    succeeds and result.means(written, -standard_east) and scanner.rest == rest
+  }
+
+  claim if notation.summer(old scanner.rest) fails refusal {
+    fails error and error.reports(refusal, scanner.text)
+  }
+
   name = read_name(edit scanner)
   has_offset = scanner.peek_byte() is some('+' | '-' | '0'..='9')
   seconds_east = if has_offset {
@@ -61,6 +79,15 @@ fn read_summer(edit scanner: Scanner, standard_east: WrittenOffset) -> Summer {
 
 // C libraries fill in missing dates with those of the United States, which are wrong elsewhere.
 fn read_change(edit scanner: Scanner, offset_before: OffsetSeconds) -> Change {
+  claim scanner.text == old scanner.text
+  claim if notation.change(old scanner.rest) returns (written, rest) {
+    succeeds and change_means(result, written, offset_before) and scanner.rest == rest
+  }
+
+  claim if notation.change(old scanner.rest) fails refusal {
+    fails error and error.reports(refusal, scanner.text)
+  }
+
   if not scanner.eat(",") { fail problem_here(scanner, :missing_date) }
   date_error = problem_here(scanner, :bad_date)
   date = read_date(edit scanner) else fail date_error
@@ -74,6 +101,13 @@ fn read_change(edit scanner: Scanner, offset_before: OffsetSeconds) -> Change {
 }
 
 fn read_date(edit scanner: Scanner) -> DateRule? {
+  claim scanner.text == old scanner.text
+  claim if notation.date(old scanner.rest) is some((date, rest)) {
+    result == date and scanner.rest == rest
+  } else {
+    result is none
+  }
+
   if scanner.eat("J") { return :julian(try read_number(edit scanner, 1, 365)) }
   if not scanner.eat("M") { return :day_of_year(try read_number(edit scanner, 0, 365)) }
 
@@ -86,6 +120,15 @@ fn read_date(edit scanner: Scanner) -> DateRule? {
 
 // A shorter name is refused because C libraries disagree about it. Some silently fall back to UTC.
 fn read_name(edit scanner: Scanner) -> Text {
+  claim scanner.text == old scanner.text
+  claim if notation.name(old scanner.rest) returns (written, rest) {
+    succeeds and result == written and scanner.rest == rest
+  }
+
+  claim if notation.name(old scanner.rest) fails refusal {
+    fails error and error.reports(refusal, scanner.text)
+  }
+
   error = problem_here(scanner, :bad_name)
   is_quoted = scanner.eat("<")
   name: Text = scanner.eat_while(if is_quoted { quotable } else { letters })
@@ -95,6 +138,15 @@ fn read_name(edit scanner: Scanner) -> Text {
 
 // Returns seconds east of UTC, though the line counts westward.
 fn read_offset(edit scanner: Scanner) -> WrittenOffset {
+  claim scanner.text == old scanner.text
+  claim if notation.offset(old scanner.rest) returns (west, rest) {
+    succeeds and result == -west and scanner.rest == rest
+  }
+
+  claim if notation.offset(old scanner.rest) fails refusal {
+    fails error and error.reports(refusal, scanner.text)
+  }
+
   error = problem_here(scanner, :bad_offset)
   seconds_west = read_duration(edit scanner, 24) else fail error
   -seconds_west
@@ -103,6 +155,12 @@ fn read_offset(edit scanner: Scanner) -> WrittenOffset {
 // Reads [+|-]hours[:minutes[:seconds]], and returns it in seconds.
 fn read_duration(edit scanner: Scanner, max_hours: u8) -> Int? {
   claim if result is some(total) { total.abs() < (max_hours + 1) * 3600 }
+  claim scanner.text == old scanner.text
+  claim if notation.duration(old scanner.rest, max_hours) is some((seconds, rest)) {
+    result == seconds and scanner.rest == rest
+  } else {
+    result is none
+  }
 
   is_negative = not scanner.eat("+") and scanner.eat("-")
   var total = 3600 * try read_number(edit scanner, 0, max_hours)
@@ -118,6 +176,12 @@ fn read_duration(edit scanner: Scanner, max_hours: u8) -> Int? {
 // which was surely meant as hours and minutes, would be read as 15 hours.
 fn read_number(edit scanner: Scanner, low: Int, high: Int) -> Int? {
   claim if result is some(number) { low <= number <= high }
+  claim scanner.text == old scanner.text
+  claim if notation.number(old scanner.rest, low, high) is some((number, rest)) {
+    result == number and scanner.rest == rest
+  } else {
+    result is none
+  }
 
   text = scanner.eat_while(digits)
   number = try text.parse_digits(10)
