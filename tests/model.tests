@@ -2,45 +2,27 @@
 // model uses std's calendar, and none of the package's code.
 
 import time { Date }
-import tzrule
+import tzrule { Offset }
+import ./lines { Change, Day, Line, Standard, Summer }
 
-type Month = Int where 1 <= it <= 12
-type Week = Int where 1 <= it <= 5
-type Weekday = Int where 0 <= it <= 6
-type JulianDay = Int where 1 <= it <= 365
-type DayOfYear = Int where 0 <= it <= 365
-type West = Int where -25 * 3600 < it < 25 * 3600
-type Time = Int where -168 * 3600 < it < 168 * 3600
 type Year = Int where 4 <= it <= 9995
 
-type Day = weekday(Month, Week, Weekday) | julian(JulianDay) | counted(DayOfYear)
-data Change { day: Day, time: Time? }
-data Line { standard: West, summer: West?, start: Change, end: Change }
-
-fn write_time(seconds: Int) -> Text {
-  size = seconds.abs()
-  var text = "{if seconds < 0 { "-" } else { "" }}{size / 3600}"
-  if size % 3600 != 0 { text.add(":{(size / 60 % 60).zero_pad(2)}") }
-  if size % 60 != 0 { text.add(":{(size % 60).zero_pad(2)}") }
-  text
+fn summer_west(line: Line) -> Int {
+  summer = line.summer else return line.standard.west
+  summer.west else (line.standard.west - 3600)
 }
 
-fn Change.write(self) -> Text {
-  day = match @day {
-    :weekday(month, week, weekday) => "M{month}.{week}.{weekday}"
-    :julian(number) => "J{number}"
-    :counted(number) => "{number}"
+fn offset_of(line: Line, in_summer: Bool) -> Offset {
+  if in_summer and line.summer is some(summer) {
+    Offset { name: summer.name.unquoted(), seconds_east: -summer_west(line), is_summer: true }
+  } else {
+    Offset {
+      name: line.standard.name.unquoted(),
+      seconds_east: -line.standard.west,
+      is_summer: false,
+    }
   }
-
-  if @time is some(seconds) { "{day}/{write_time(seconds)}" } else { day }
 }
-
-fn Line.write(self) -> Text {
-  summer = if @summer is some(west) { write_time(west) } else { "" }
-  "STD{write_time(@standard)}SUM{summer},{@start.write()},{@end.write()}"
-}
-
-fn Line.summer_west(self) -> Int { @summer else (@standard - 3600) }
 
 fn new_year(year: Int) -> Date { Date { year, month: 1, day: 1 } }
 
@@ -57,17 +39,21 @@ fn day_number(day: Day, year: Int) -> Int {
   }
 }
 
-fn Change.instant(self, year: Int, west: Int) -> Int {
-  day_number(@day, year) * 86_400 + (@time else 7200) + west
+fn instant_of(change: Change, year: Int, west: Int) -> Int {
+  day_number(change.day, year) * 86_400 + (change.time else 7200) + west
 }
 
 // The summers that start within three years of this one, each as its start and its end.
-fn Line.summers(self, year: Int) -> List<(Int, Int)> {
+fn summers_around(line: Line, year: Int) -> List<(Int, Int)> {
+  summer = line.summer else return []
   var summers = List<(Int, Int)>()
   for each_year in year - 3..=year + 3 {
-    start = @start.instant(each_year, @standard)
-    var end = @end.instant(each_year, @summer_west())
-    if end < start { end = @end.instant(each_year + 1, @summer_west()) }
+    start = instant_of(summer.start, each_year, line.standard.west)
+    var end = instant_of(summer.end, each_year, summer_west(line))
+    if end < start {
+      end = instant_of(summer.end, each_year + 1, summer_west(line))
+    }
+
     summers.push((start, end))
   }
 
@@ -81,7 +67,7 @@ fn is_summer(summers: [(Int, Int)], instant: Int) -> Bool {
 fn check(line: Line, year: Year) {
   zone = tzrule.parse(line.write())
   utc = tzrule.parse("UTC0")
-  summers = line.summers(year)
+  summers = summers_around(line, year)
   first = new_year(year).start_of_day().seconds()
   next = new_year(year + 1).start_of_day().seconds()
   var edges = summers.flat_map(((start, end)) => [start, end]).filter(edge => first <= edge < next)
@@ -91,11 +77,9 @@ fn check(line: Line, year: Year) {
   changes = edges.filter(edge => is_summer(summers, edge) != is_summer(summers, edge - 1))
   expect zone.transitions(year).map(transition => transition.at) == changes
 
-  wests = [line.standard, line.summer_west()]
+  wests = [line.standard.west, summer_west(line)]
   for instant in (edges + [first, next]).flat_map(edge => [edge - 1, edge]) {
-    in_summer = is_summer(summers, instant)
-    offset = zone.offset_at(instant)
-    expect offset.is_summer == in_summer and offset.seconds_east == -wests[Int(in_summer)]
+    expect zone.offset_at(instant) == offset_of(line, is_summer(summers, instant))
     expect zone.resolve(zone.to_local(instant)).instants().has(instant)
 
     // Read on both clocks, these instants give the edges of each gap and each repeat.
@@ -111,12 +95,27 @@ fn check(line: Line, year: Year) {
   }
 }
 
-test "any line agrees with the model" (line: Line, year: Year) { check(line, year) }
+test "any line with summer agrees with the model" (standard: Standard, summer: Summer, year: Year) {
+  check(Line { standard, summer }, year)
+}
+
+test "any line without summer agrees with the model" (standard: Standard, year: Year) {
+  check(Line { standard, summer: none }, year)
+}
+
+test "whitespace around any line changes nothing" (line: Line) {
+  zone = tzrule.parse(line.write())
+  for before in ["", " ", "\n\r\t "] {
+    for after in ["", "\n", " \t\r\n"] {
+      expect tzrule.parse("{before}{line.write()}{after}") == zone
+    }
+  }
+}
 
 test "the model reaches its last year" {
   start = Change { day: :counted(each(3, 365)), time: none }
   end = Change { day: each(Day.weekday(1, 1, 0), :counted(365)), time: none }
-  check(Line { standard: 0, summer: none, start, end }, 9995)
+  check(Line { standard: Standard { west: 0 }, summer: Summer { start, end } }, 9995)
 }
 
 // Generated lines seldom put both changes near the new year, where they can pass each other.
@@ -125,5 +124,6 @@ test "changes around the new year agree with the model" {
   hours = [-167, 0, 25, 167]
   start = Change { day: days[each(0..4)], time: hours[each(0..4)] * 3600 }
   end = Change { day: days[each(0..4)], time: hours[each(0..4)] * 3600 }
-  check(Line { standard: each(-24, 5) * 3600, summer: none, start, end }, each(2023, 2025))
+  standard = Standard { west: each(-24, 5) * 3600 }
+  check(Line { standard, summer: Summer { start, end } }, each(2023, 2025))
 }
