@@ -17,6 +17,12 @@ test standard_of {
   " \tJST-9\r\n" => ("JST", 32_400)
 }
 
+test "a name may be of any length" {
+  name = "Ab".repeat(each(8, 128, 100_000))
+  expect standard_of("{name}5") == (name, -18_000)
+  expect standard_of("<{name}>5") == (name, -18_000)
+}
+
 fn summer_of(line: Str) -> Summer { parse(line).summer else panic("the line has no summer") }
 
 test "summer is an hour ahead and changes at 02:00, unless the line says otherwise" {

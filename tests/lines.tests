@@ -1,5 +1,7 @@
 // Valid lines for Stet to generate, in every spelling that the notation allows.
 
+import tzrule { Problem }
+
 pub type Month = Int where 1 <= it <= 12
 pub type Week = Int where 1 <= it <= 5
 pub type Weekday = Int where 0 <= it <= 6
@@ -8,8 +10,11 @@ pub type DayOfYear = Int where 0 <= it <= 365
 pub type West = Int where -25 * 3600 < it < 25 * 3600
 pub type Time = Int where -168 * 3600 < it < 168 * 3600
 
+// The judge in refusals.tests would take minutes on a name of hundreds of characters.
+pub type NameTail = List<u8> where it.size <= 8
+
 // Each number picks one of the characters that the name may have.
-pub data Name { first: [u8; 3], more: List<u8> = [], is_quoted: Bool = false }
+pub data Name { first: [u8; 3], more: NameTail = [], is_quoted: Bool = false }
 
 // Ways of writing a part that don't change what it means.
 pub data Spelling {
@@ -71,7 +76,10 @@ fn Spelling.duration(self, seconds: Int, hour_width: Size) -> Text {
   text
 }
 
-fn Change.write(self) -> Text {
+// A piece of a line's text, and the problem that a mistake in it should be reported as.
+pub data Part { text: Text, if_wrong: Problem? }
+
+fn Change.parts(self) -> List<Part> {
   day = match @day {
     :weekday(month, week, weekday) =>
       "M{@spelling.first(month, 2)}.{@spelling.later(week)}.{@spelling.later(weekday)}"
@@ -79,12 +87,31 @@ fn Change.write(self) -> Text {
     :counted(number) => @spelling.first(number, 3)
   }
 
-  if @time is some(seconds) { "{day}/{@spelling.duration(seconds, 3)}" } else { day }
+  var parts = List<Part>()
+  parts.push(Part { text: ",", if_wrong: :missing_date })
+  parts.push(Part { text: day, if_wrong: :bad_date })
+  if @time is some(seconds) {
+    parts.push(Part { text: "/", if_wrong: none })
+    parts.push(Part { text: @spelling.duration(seconds, 3), if_wrong: :bad_time })
+  }
+
+  parts
 }
 
-pub fn Line.write(self) -> Text {
-  standard = "{@standard.name.write()}{@standard.spelling.duration(@standard.west, 2)}"
-  summer = @summer else return standard
-  offset = if summer.west is some(west) { summer.spelling.duration(west, 2) } else { "" }
-  "{standard}{summer.name.write()}{offset},{summer.start.write()},{summer.end.write()}"
+pub fn Line.parts(self) -> List<Part> {
+  var parts = List<Part>()
+  parts.push(Part { text: @standard.name.write(), if_wrong: :bad_name })
+  parts.push(Part { text: @standard.spelling.duration(@standard.west, 2), if_wrong: :bad_offset })
+  summer = @summer else return parts
+
+  parts.push(Part { text: summer.name.write(), if_wrong: :bad_name })
+  if summer.west is some(west) {
+    parts.push(Part { text: summer.spelling.duration(west, 2), if_wrong: :bad_offset })
+  }
+
+  parts + summer.start.parts() + summer.end.parts()
 }
+
+pub fn joined(parts: [Part]) -> Text { parts.map(part => part.text).join("") }
+
+pub fn Line.write(self) -> Text { joined(@parts()) }
