@@ -53,3 +53,19 @@ pub proof fn winter_is_on_standard_time(schedule: Schedule, year: Year, instant:
     not schedule.is_summer(instant)
   }
 }
+
+// An instant that the package gives can be passed back to it without a panic. That isn't so in the
+// outermost years, which a Year reaches and an Instant doesn't.
+pub proof fn answers_can_be_passed_back(zone: Zone, local: LocalTime, year: Year) {
+  claim if year.abs() <= 146_000_000_000 {
+    every transition in zone.transitions(year) { Instant.of(transition.at) is not none }
+  }
+
+  claim if local.year.abs() <= 146_000_000_000 {
+    every instant in zone.resolve(local).instants() { Instant.of(instant) is not none }
+  }
+
+  claim if local.year.abs() <= 146_000_000_000 and zone.resolve(local) is :gap(jump) {
+    Instant.of(jump.at) is not none
+  }
+}

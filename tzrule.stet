@@ -144,6 +144,7 @@ pub fn Zone.resolve(self, local: LocalTime) -> Resolution {
   }
 
   claim every instant in result.instants() { @clock_at(instant) == shown }
+  claim every instant in result.instants() { (instant - shown).abs() < 26 * 3600 }
   claim if result is :repeated(earlier, later) { earlier < later }
 
   // A gap's transition is a real one, and takes the clocks past this time.
