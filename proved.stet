@@ -3,7 +3,7 @@
 import ./src/calendar { WideYear }
 import ./src/local_time
 import ./src/summer { Change, PeriodYear, Schedule }
-import ./tzrule { Instant, LocalTime, Year, Zone }
+import ./tzrule { Instant, LocalTime, Transition, Year, Zone }
 
 // Converting an instant to local time and back always includes the original second.
 pub proof fn round_trip_includes_the_instant(zone: Zone, instant: Instant) {
@@ -16,6 +16,16 @@ pub proof fn resolving_is_exact(zone: Zone, local: LocalTime, instant: Instant) 
   claim zone.resolve(local).instants().has(instant) == (zone.to_local(instant) == local)
 
   local_time.seconds_identify(zone.to_local(instant), local)
+}
+
+// A year's list agrees with what `offset_at` tells a caller, second by second.
+pub proof fn transitions_are_exact(zone: Zone, year: Year, before: Instant, at: Instant) {
+  require at == before + 1
+
+  spec change = Transition { at, before: zone.offset_at(before), after: zone.offset_at(at) }
+
+  claim zone.transitions(year).has(change)
+    == (summer.is_in_year(at, year) and change.before != change.after)
 }
 
 // The year that a transition is listed under is the one that a calendar in UTC shows.

@@ -44,6 +44,11 @@ pub type Resolution = unique(Int) | repeated(Int, Int) | gap(Transition)
 
 // Returns the instants at which the clocks show the time, earliest first. A gap has none.
 pub fn Resolution.instants(self) -> List<Int> {
+  // resolve's claims are stated with this list, so it has to say what a caller's `match` would see.
+  claim (self is :gap(_)) == result.is_empty()
+  claim if self is :unique(instant) { result == [instant] }
+  claim if self is :repeated(earlier, later) { result == [earlier, later] }
+
   match self {
     :unique(instant) => [instant]
     :repeated(earlier, later) => [earlier, later]
