@@ -6,6 +6,10 @@
   `CET-1CEST`. It's refused, with an error of its own.
 - **Which year does a transition near midnight on New Year's Eve belong to?** It's listed under
   its year in UTC, so each one is in exactly one year's list.
+- **Should `resolve` and `transitions` refuse the years past ±146 billion?** A `Year` reaches further
+  than an `Instant`, so that every instant has a local time. Out there they give the right number,
+  but passing it to `to_local` or `offset_at` can panic in the caller. They still answer, and
+  README.md says to check the number.
 
 ## Rules that must always hold
 1. A line means what the notation says: offsets count westward, `M3.2.0` is the second Sunday of

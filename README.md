@@ -30,7 +30,7 @@ Its second line of output is `twice, at 1825565400 and 1825569000`. demo/main.st
 | `zone.transitions(year)` | The changes in that year in UTC, earliest first. Each has `at`, `before` and `after`. |
 | `LocalTime.of(year, month, day, hour, minute, second)` | A `LocalTime`, or none if there's no such date or time. |
 
-An instant is a count of seconds since 1970 in UTC, without leap seconds. The calendar is always Gregorian, and the line's rule applies to every year, so it knows nothing of a place's history. To fit in 64 bits, an `Instant` is within ±2^62 (about 146 billion years), and a `Year` is within ±150 billion. Passing a number outside these panics in your code, so check one from outside with `Instant.of(n)`, `Year.of(n)` or `LocalTime.of`.
+An instant is a count of seconds since 1970 in UTC, without leap seconds. The calendar is always Gregorian, and the line's rule applies to every year, so it knows nothing of a place's history. To fit in 64 bits, an `Instant` is within ±2^62 (about 146 billion years), and a `Year` is within ±150 billion. Passing a number outside these panics in your code, so check one from outside with `Instant.of(n)`, `Year.of(n)` or `LocalTime.of`. Past the year ±146 billion, check an instant from `resolve` or `transitions` too, since it may be outside that range.
 
 ## The notation
 It's that of POSIX's `TZ` variable, with RFC 8536's wider transition times:
@@ -47,17 +47,24 @@ It's that of POSIX's `TZ` variable, with RFC 8536's wider transition times:
 The first date starts summer time, and the second ends it. If the end comes first in the year, summer lasts until the next year's end. Summers that meet, as in `EST5EDT,0/0,J365/25`, give summer time all year. A summer name with no dates, such as a bare `EST5EDT`, is refused.
 
 ## What's proved
-These hold for every zone, instant, year and local time:
+These hold for every line, zone, instant, year and local time:
+- `parse` accepts every line in the notation, and refuses every other with its first problem and that problem's position.
+- The zone has the line's names, dates and times. Offsets count westward. Summer is an hour ahead and changes at 02:00, unless the line says otherwise.
+- The summer offset applies exactly from when the standard clock shows some year's start until the summer clock shows that year's end, or the next year's if the end came first.
+- The clocks go to summer time only at a start, and leave it only at an end. It's standard time from each year's end to the next year's start, or to that year's own start if the end came first.
+- Each form of date picks the day that the table above describes.
 - Converting an instant to local time and back includes the original second.
-- `resolve` gives every instant at which the clocks show a time, and no other. If there's none, it gives a real transition that takes the clocks past that time.
-- `transitions` lists every change of offset in the year, once each and in order, and nothing else.
-- The summer offset applies exactly when the instant is in some year's summer, however the new year falls.
-- Each form of date picks the day that the table above describes, given the lengths of the months and the weekday of each date.
-- No call panics, whatever the line says, and `parse` and a zone's four calls always end.
+- `resolve` gives every instant at which the clocks show a time, earliest first, and no other. If there's none, it gives a real transition that takes the clocks past that time.
+- `transitions` lists every change of offset in the year in UTC, once each and in order, and nothing else.
+- Leap years, the lengths of the months and the weekdays are Gregorian, and local times count up a second at a time from 1970. `LocalTime.of` accepts just the dates and times that exist, in any `Year`.
+- No call panics, whatever the line says, and `parse` and a zone's four calls always end. Up to the year ±146 billion, an instant from `resolve` or `transitions` is always a valid `Instant`.
+
+## Where the proofs stop
+- "The notation" means src/notation.stet, a specification that the parser is proved to agree with. That it matches the table above is only tested.
+- That an argument is within its type's range is checked at run time, in your code, unless the compiler can prove it there.
+- The proofs assume the claims of Stet's `std` and `scan`.
 
 ## What's only tested
-- Reading the line: what's accepted and refused, the sign of an offset, and the defaults.
-- Where a summer starts and ends, once its dates are known.
-- The lengths of the months and the weekdays, which are compared with std's calendar for the years 0 to 9999.
-
-The tests compare generated lines with a slow model, and all 32 lines with summer time in the IANA database with the C library's transitions for 2027 and 2028.
+- That the specification is the right one. Generated lines, with and without summer time and in any names and spelling, are compared with a slow model. Lines with typos and with numbers out of range are compared with a separately written judge. A wrong part in a generated line has to be reported with its problem and position.
+- That other software agrees. All 32 lines with summer time in the IANA database are compared with the C library's transitions for 2027 and 2028, and the calendar with std's for the years 0 to 9999.
+- How a `LocalTime` and a `ParseError` print.
