@@ -33,9 +33,6 @@ pub proof fn a_year_is_that_of_utc(instant: local_time.ClockSeconds, year: Year)
   spec shown = local_time.from_seconds(instant).year
 
   claim summer.is_in_year(instant, year) == (shown == year)
-
-  calendar.years_are_in_order(shown, year)
-  calendar.years_are_in_order(year, shown)
 }
 
 // The clocks never go to summer time except at a start, or leave it except at an end. So the new
