@@ -118,14 +118,7 @@ spec fn ParseError.reports(self, refusal: notation.Refusal, line: Str) -> Bool {
 }
 
 pub fn Zone.offset_at(self, instant: Instant) -> read Offset {
-  spec is_summer = any year: summer.PeriodYear { @is_in_summer_of(year, instant) }
-
-  claim if @summer is some(daylight) and is_summer {
-    result == daylight.offset
-  } else {
-    result == @standard
-  }
-
+  claim result == @offset_due(instant)
   claim terminates
 
   @offset_in_force(instant)
@@ -220,6 +213,12 @@ fn Zone.transition_at(self, at: Int) -> Transition {
   Transition { at, before: @offset_in_force(at - 1), after: @offset_in_force(at) }
 }
 
+// The offset that the line calls for.
+spec fn Zone.offset_due(self, instant: Int) -> Offset {
+  is_summer = any year: summer.PeriodYear { @is_in_summer_of(year, instant) }
+  if @summer is some(daylight) and is_summer { daylight.offset } else { @standard }
+}
+
 // A year's summer, as someone with both of the zone's clocks would tell it. It lasts from when the
 // standard clock shows the start until the summer clock shows the end, or the next year's end if it
 // was already past this year's. This checks `summer_has` and `instant_in`, so it mustn't call them.
@@ -245,11 +244,16 @@ spec fn Zone.has_transition(self, transition: Transition) -> Bool {
 
 // Returns the local time as a count of seconds.
 fn Zone.clock_at(self, instant: WideInstant) -> Int {
+  claim result == instant + @offset_due(instant).seconds_east
+
   instant + @offset_in_force(instant).seconds_east
 }
 
 // This also takes the instants of the few years that a LocalTime can name and an Instant can't.
 fn Zone.offset_in_force(self, instant: WideInstant) -> read Offset {
+  // The claims of `resolve` and `transitions` rest on this one in those years.
+  claim result == @offset_due(instant)
+
   if @summer is some(daylight) and daylight.schedule.is_summer(instant) {
     daylight.offset
   } else {

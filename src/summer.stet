@@ -2,7 +2,7 @@
 
 import ./calendar { WideYear, first_of_year, seconds_per_day, year_of }
 import ./date_rule { DateRule }
-import ./local_time { Year }
+import ./local_time { LocalTime, Year, to_seconds }
 
 // A line can write up to 24:59:59 either way, and summer time may add an hour to that.
 pub type OffsetSeconds = Int where -26 * 3600 < it < 26 * 3600
@@ -62,6 +62,11 @@ pub fn Schedule.is_summer(self, instant: WideInstant) -> Bool {
 
 // Whether the instant falls in this year in UTC.
 pub fn is_in_year(instant: Int, year: Year) -> Bool {
+  spec first = LocalTime { year, month: 1, day: 1 }
+  spec last = LocalTime { year, month: 12, day: 31, hour: 23, minute: 59, second: 59 }
+
+  claim result == (to_seconds(first) <= instant <= to_seconds(last))
+
   first_of_year(year) * seconds_per_day <= instant < first_of_year(year + 1) * seconds_per_day
 }
 

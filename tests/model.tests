@@ -2,7 +2,7 @@
 // model uses std's calendar, and none of the package's code.
 
 import time { Date }
-import tzrule { Offset }
+import tzrule { LocalTime, Offset, Resolution, Transition }
 import ./lines { Change, Day, Line, Standard, Summer }
 
 type Year = Int where 4 <= it <= 9995
@@ -116,6 +116,31 @@ test "the model reaches its last year" {
   start = Change { day: :counted(each(3, 365)), time: none }
   end = Change { day: each(Day.weekday(1, 1, 0), :counted(365)), time: none }
   check(Line { standard: Standard { west: 0 }, summer: Summer { start, end } }, 9995)
+}
+
+// The model stops at the year 9995, but the calendar repeats every 400 years. This many cycles
+// reaches the outermost years, whose instants can't be passed to `to_local` or `offset_at`.
+test "any line repeats in the outermost years" (standard: Standard, summer: Summer, year: Year) {
+  zone = tzrule.parse(Line { standard, summer }.write())
+  utc = tzrule.parse("UTC0")
+  cycles = each(-375_000_000, 374_999_975)
+  shift = cycles * 146_097 * 86_400
+  changes = zone.transitions(year)
+  expect zone.transitions(year + 400 * cycles)
+    == changes.map(change => Transition { ..change, at: change.at + shift })
+
+  for change in changes {
+    for offset in [change.before, change.after] {
+      local = utc.to_local(change.at + offset.seconds_east)
+      expected: Resolution = match zone.resolve(local) {
+        :unique(instant) => :unique(instant + shift)
+        :repeated(earlier, later) => :repeated(earlier + shift, later + shift)
+        :gap(jump) => :gap(Transition { ..jump, at: jump.at + shift })
+      }
+
+      expect zone.resolve(LocalTime { ..local, year: local.year + 400 * cycles }) == expected
+    }
+  }
 }
 
 // Generated lines seldom put both changes near the new year, where they can pass each other.
