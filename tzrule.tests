@@ -111,3 +111,17 @@ test "an error says where and why" {
   error = ParseError { problem: :extra_text, position: 5 }
   expect "{error}" == "at byte 5: expected the end of the line"
 }
+
+// Returns the message for a bad line, up to its examples.
+fn complaint(line: Str) -> Text {
+  _ = parse(line) catch error { return "{error}".cut(',').0 }
+  "accepted"
+}
+
+test complaint {
+  "E5"              => "at byte 0: expected a name of three or more characters"
+  "EST25"           => "at byte 3: expected an offset of up to 24 hours"
+  "EST5EDT"         => "at byte 7: expected a comma and a date"
+  "EST5EDT,J0,J9"   => "at byte 8: expected a date such as M3.2.0"
+  "EST5EDT,J1/x,J9" => "at byte 11: expected a time of up to 167 hours"
+}

@@ -25,6 +25,11 @@ test "any other is accepted as it's given" (local: LocalTime) {
   expect made == local
 }
 
+test "a part of the time that's left out is 0" {
+  expect LocalTime.of(2027, 1, 7) == LocalTime.of(2027, 1, 7, 0, 0, 0)
+  expect LocalTime.of(2027, 1, 7) == LocalTime { year: 2027, month: 1, day: 7 }
+}
+
 type SecondOfDay = Int where 0 <= it < 86_400
 
 test "a count of seconds is split as std splits it" (day: time.DayNumber, second: SecondOfDay) {
