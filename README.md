@@ -66,5 +66,5 @@ These hold for every line, zone, instant, year and local time:
 
 ## What's only tested
 - That the specification is the right one. Generated lines, with and without summer time and in any names and spelling, are compared with a slow model. Lines with typos and with numbers out of range are compared with a separately written judge. A wrong part in a generated line has to be reported with its problem and position.
-- That other software agrees. All 32 lines with summer time in the IANA database are compared with the C library's transitions for 2027 and 2028, and the calendar with std's for the years 0 to 9999.
+- That other software agrees. All 32 lines with summer time in the IANA database are compared with the C library's transitions for 2027 and 2028, and so are 8 lines with days of the year, seconds and the widest times. The calendar is compared with std's for the years 0 to 9999.
 - How a `LocalTime` and a `ParseError` print.
