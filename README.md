@@ -40,9 +40,11 @@ It's that of POSIX's `TZ` variable, with RFC 8536's wider transition times:
 | Part | Form |
 |-|-|
 | name | Three or more letters. In angle brackets it may have digits and signs too, as in `<+0530>`. |
-| offset | `[+-]hh[:mm[:ss]]`, up to 24 hours, counted **westward**: `EST5` is UTC-5, and `JST-9` is UTC+9. Summer's is an hour ahead of standard time unless it's given. |
+| offset | `[+-]hh[:mm[:ss]]`, up to 24:59:59, counted **westward**: `EST5` is UTC-5, and `JST-9` is UTC+9. Summer's is an hour ahead of standard time unless it's given. |
 | date | `Mm.w.d` is weekday d (0 is Sunday) in week w of month m, where week 5 is the last. `Jn` is day 1 to 365, never counting 29 February. A plain `n` is day 0 to 365, counting it. |
-| time | As an offset is written, up to 167 hours either way, on the clock as it was before the change. It's 02:00 unless it's given. |
+| time | As an offset is written, up to 167:59:59 either way, on the clock as it was before the change. It's 02:00 unless it's given. |
+
+A number may be padded with zeros to two digits, or three for a day of the year or a time's hour. That's stricter than C libraries are: `-0530`, `/0100` and `EST005` are refused, and not read as hours.
 
 The first date starts summer time, and the second ends it. If the end comes first in the year, summer lasts until the next year's end. Summers that meet, as in `EST5EDT,0/0,J365/25`, give summer time all year. A summer name with no dates, such as a bare `EST5EDT`, is refused.
 
