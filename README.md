@@ -29,6 +29,7 @@ Its second line of output is `twice, at 1825565400 and 1825569000`. demo/main.st
 | `zone.resolve(local)` | `:unique(instant)`, `:repeated(earlier, later)` or `:gap(transition)`. Its `instants()` lists them. |
 | `zone.transitions(year)` | The changes in that year in UTC, earliest first. Each has `at`, `before` and `after`. |
 | `LocalTime.of(year, month, day, hour, minute, second)` | A `LocalTime`, or none if there's no such date or time. |
+| `local.weekday()` | Its day of the week, from 0 for Sunday to 6 for Saturday. |
 
 An instant is a count of seconds since 1970 in UTC, without leap seconds. The calendar is always Gregorian, and the line's rule applies to every year, so it knows nothing of a place's history. To fit in 64 bits, an `Instant` is within ±2^62 (about 146 billion years), and a `Year` is within ±150 billion. Passing a number outside these panics in your code, so check one from outside with `Instant.of(n)`, `Year.of(n)` or `LocalTime.of`. Past the year ±146 billion, check an instant from `resolve` or `transitions` too, since it may be outside that range.
 

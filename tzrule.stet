@@ -20,6 +20,7 @@ pub type Instant = Int where -(1 << 62) <= it <= 1 << 62
 pub type LocalTime = local_time.LocalTime
 pub type Year = local_time.Year
 pub type Month = calendar.Month
+pub type Weekday = calendar.Weekday
 pub type Day = local_time.Day
 pub type Hour = local_time.Hour
 pub type MinuteOrSecond = local_time.MinuteOrSecond

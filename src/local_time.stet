@@ -1,6 +1,6 @@
 // What a calendar and a clock on the wall show, and the same as a count of seconds.
 
-import ./calendar { Month, days_in_month, first_of_month, seconds_per_day }
+import ./calendar { Month, Weekday, days_in_month, first_of_month, seconds_per_day }
 
 // This covers every year that an instant can fall in, at any offset.
 pub type Year = Int where -150_000_000_000 <= it <= 150_000_000_000
@@ -53,6 +53,9 @@ pub fn LocalTime.of(
   }
 }
 
+// Sunday is 0 and Saturday is 6, as in a line.
+pub fn LocalTime.weekday(self) -> Weekday { calendar.weekday_of(day_number(self)) }
+
 LocalTime is Shown {
   fn text(self) -> Text {
     sign = if @year < 0 { "-" } else { "" }
@@ -61,9 +64,12 @@ LocalTime is Shown {
   }
 }
 
+pub fn day_number(local: LocalTime) -> Int {
+  first_of_month(local.year, local.month) + local.day - 1
+}
+
 pub fn to_seconds(local: LocalTime) -> Int {
-  day = first_of_month(local.year, local.month) + local.day - 1
-  day * seconds_per_day + local.hour * 3600 + local.minute * 60 + local.second
+  day_number(local) * seconds_per_day + local.hour * 3600 + local.minute * 60 + local.second
 }
 
 pub fn from_seconds(seconds: ClockSeconds) -> LocalTime {

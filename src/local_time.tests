@@ -39,3 +39,17 @@ test "a count of seconds is split as std splits it" (day: time.DayNumber, second
   expected = LocalTime.of(date.year, date.month, date.day, clock.hour, clock.minute, clock.second)
   expect from_seconds(moment.seconds()) == expected
 }
+
+test "a local time has its date's weekday" {
+  expect LocalTime { year: 2027, month: 1, day: 7 }.weekday() == 4
+  expect LocalTime { year: 0, month: 1, day: 1 }.weekday() == 6
+
+  // The calendar repeats every 400 years, weekdays and all.
+  expect LocalTime { year: each(-150_000_000_000, 150_000_000_000), month: 1, day: 1 }.weekday()
+    == 6
+}
+
+test "the weekday is std's, at any time of day" (day: time.DayNumber, second: SecondOfDay) {
+  moment = Moment.from_seconds(day * 86_400 + second)
+  expect from_seconds(moment.seconds()).weekday() == time.date(moment).weekday() % 7
+}
