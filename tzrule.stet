@@ -7,6 +7,7 @@ must not panic
 part src/parser
 
 import scan { Scanner }
+import ./src/alarms
 import ./src/calendar
 import ./src/date_rule { DateRule }
 import ./src/local_time
@@ -25,6 +26,10 @@ pub type Day = local_time.Day
 pub type Hour = local_time.Hour
 pub type MinuteOrSecond = local_time.MinuteOrSecond
 pub type OffsetSeconds = summer.OffsetSeconds
+pub type Alarm = alarms.Alarm
+pub type Days = alarms.Days
+pub type IfSkipped = alarms.IfSkipped
+pub type IfRepeated = alarms.IfRepeated
 
 // One of a zone's two kinds of time.
 pub data Offset {
