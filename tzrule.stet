@@ -4,7 +4,7 @@ pub module
 
 must not panic
 
-part src/parser
+part src/parser, src/rings
 
 import scan { Scanner }
 import ./src/alarms

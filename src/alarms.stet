@@ -65,9 +65,10 @@ fn Days.without_repeats(self) -> Days {
 }
 
 // Returns when the alarm is due on the day with this number, or none if it isn't one of its days.
-internal fn Alarm.due_on(self, day: Int) -> LocalTime? {
-  due = local_time.from_seconds(day * seconds_per_day + @hour * 3600 + @minute * 60 + @second)
-  is_chosen = match @days {
+pub fn due_on(alarm: Alarm, day: Int) -> LocalTime? {
+  time = alarm.hour * 3600 + alarm.minute * 60 + alarm.second
+  due = local_time.from_seconds(day * seconds_per_day + time)
+  is_chosen = match alarm.days {
     :weekdays(weekdays) => weekdays.has(due.weekday())
     :day_of_month(chosen) => due.day == min(chosen, days_in_month(due.year, due.month))
     :weekday_of_month(week, weekday) =>

@@ -49,7 +49,7 @@ fn due_dates(take days: Days) -> Text {
   alarm = Alarm.of(days, 6, 45, 30) else panic("a test's alarm is invalid")
   var dates = List<Text>()
   for day in calendar.first_of_month(2028, 1)..calendar.first_of_month(2028, 3) {
-    due = alarm.due_on(day) else continue
+    due = due_on(alarm, day) else continue
     expect (due.hour, due.minute, due.second) == (6, 45, 30)
     dates.push("{due.month}/{due.day}")
   }

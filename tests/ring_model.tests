@@ -1,0 +1,143 @@
+// Compares an alarm's rings with a slow model, which lists all those of a few months. It uses std's
+// calendar and the zone's offsets and transitions, but neither `resolve` nor the alarms' code.
+
+import time { Date }
+import tzrule { Alarm, Days, IfRepeated, IfSkipped, LocalTime, Ring, Zone }
+import ./helpers { new_york }
+import ./lines { Line, Standard, Summer, Week, Weekday }
+
+type Year = Int where 4 <= it <= 9995
+type DayOfMonth = Int where 1 <= it <= 31
+type SecondOfDay = Int where 0 <= it < 86_400
+type Weekdays = List<Weekday> where 1 <= it.size <= 10
+type Dates = daily | weekly(Weekdays) | monthly(DayOfMonth) | in_week(Week, Weekday)
+
+data Setting { dates: Dates, time: SecondOfDay, if_skipped: IfSkipped, if_repeated: IfRepeated }
+
+fn Setting.alarm(self) -> Alarm {
+  days: Days = match @dates {
+    :daily => :weekdays([0, 1, 2, 3, 4, 5, 6])
+    :weekly(weekdays) => :weekdays(weekdays.map(weekday => Int(weekday)))
+    :monthly(day) => :day_of_month(day)
+    :in_week(week, weekday) => :weekday_of_month(week, weekday)
+  }
+
+  Alarm.of(days, @time / 3600, @time / 60 % 60, @time % 60, @if_skipped, @if_repeated)
+    else panic("a valid alarm was refused")
+}
+
+fn Dates.in_month(self, year: Int, month: Int) -> List<Date> {
+  last = Date { year, month, day: time.days_in_month(year, month) }
+  all = Date { year, month, day: 1 }.through(last)
+  match self {
+    :daily => all
+    :weekly(weekdays) => all.filter(date => weekdays.has(date.weekday() % 7))
+    :monthly(day) => [all.get(day - 1) else last]
+    :in_week(week, weekday) => {
+      found = all.filter(date => date.weekday() % 7 == weekday)
+      [found[if week == 5 { found.size - 1 } else { week - 1 }]]
+    }
+  }
+}
+
+fn Setting.rings_for(self, zone: Zone, date: Date, jumps: [tzrule.Transition]) -> List<Ring> {
+  clock = date.day_number() * 86_400 + @time
+  due = LocalTime.of(date.year, date.month, date.day, @time / 3600, @time / 60 % 60, @time % 60)
+    else panic("std gave a date that doesn't exist")
+
+  offsets = jumps.flat_map(jump => [jump.before, jump.after]) + [copy zone.offset_at(clock)]
+  var shown = offsets.map(offset => clock - offset.seconds_east).sorted()
+  shown.dedup()
+  shown.retain(at => zone.to_local(at) == due)
+  if shown.size == 2 and @if_repeated is :first { shown.remove(1) }
+  if shown.size == 2 and @if_repeated is :second { shown.remove(0) }
+  if not shown.is_empty() { return shown.map(at => Ring { at, due, is_moved: false }) }
+
+  [jump] = jumps.filter(
+    each => each.before.seconds_east <= clock - each.at < each.after.seconds_east
+  ) else panic("a skipped time should be skipped by just one jump")
+
+  match @if_skipped {
+    :at_jump => [Ring { at: jump.at, due, is_moved: true }]
+    :late => [Ring { at: clock - jump.before.seconds_east, due, is_moved: true }]
+    :not_at_all => []
+  }
+}
+
+// Lists the rings that are due within three months of the instant's, earliest first.
+fn Setting.series_around(self, zone: Zone, instant: Int) -> List<Ring> {
+  today = time.date(Moment.from_seconds(instant))
+  jumps = [today.year - 1, today.year, today.year + 1].flat_map(year => zone.transitions(year))
+  this_month = today.year * 12 + today.month - 1
+
+  // A later due time takes the place of an earlier one at the same instant.
+  var by_instant = Map<Int, Ring>()
+  for month in this_month - 3..=this_month + 3 {
+    for date in @dates.in_month(month / 12, month % 12 + 1) {
+      for ring in @rings_for(zone, date, jumps) { by_instant[ring.at] = ring }
+    }
+  }
+
+  by_instant.values().sorted_by(ring => ring.at)
+}
+
+// Asks from this instant, and from either side of each ring in the four days before and after it.
+fn check_around(zone: Zone, setting: Setting, instant: Int) {
+  alarm = setting.alarm()
+  series = setting.series_around(zone, instant)
+  near = series.filter(ring => (ring.at - instant).abs() < 4 * 86_400)
+  moments = near.flat_map(ring => [ring.at - 1, ring.at]) + [instant - 1, instant]
+  for moment in moments {
+    expect zone.next_ring(alarm, moment) == series.first_where(ring => ring.at > moment)
+  }
+}
+
+// Tries the setting around each of the year's changes, and also at the times on either side of
+// where the change's gap or repeat begins and ends.
+fn check_changes(zone: Zone, setting: Setting, year: Year) {
+  for change in zone.transitions(year) {
+    edges = [change.before, change.after].map(offset => change.at + offset.seconds_east)
+    for clock in edges.flat_map(edge => [edge - 1, edge]) + [setting.time] {
+      check_around(zone, Setting { ..setting, time: clock.floor_mod(86_400) }, change.at)
+    }
+  }
+}
+
+test "any alarm agrees with the model on any day" (
+  line: Line,
+  setting: Setting,
+  year: Year,
+  day: lines.DayOfYear,
+) {
+  instant = (Date { year, month: 1, day: 1 }.day_number() + day) * 86_400
+  check_around(tzrule.parse(line.write()), setting, instant)
+}
+
+test "any alarm agrees with the model as the clocks change" (
+  standard: Standard,
+  summer: Summer,
+  setting: Setting,
+  year: Year,
+) {
+  check_changes(tzrule.parse(Line { standard, summer }.write()), setting, year)
+}
+
+test "every choice agrees with the model in the most awkward zones" {
+  line = each(
+    new_york,
+    "IST-1GMT0,M10.5.0,M3.5.0/1",            // Its start sets the clocks back.
+    "<-10>10<+14>-14,J364/0,J60/0",          // It skips one day, and repeats another.
+    "AAA24:59:59BBB-24:59:59,J1/-1,J31/12",  // The widest change, across the ends of months.
+    "AAA0BBB,J1/2,J1/3:10",                  // Summer is shorter than its shift.
+    "AAA20BBB-20,J100/0,J102/12",            // So is this one, by most of a day.
+  )
+  dates = each(Dates.daily, :monthly(31))
+  setting = Setting {
+    dates,
+    time: 9000,
+    if_skipped: each(IfSkipped.all),
+    if_repeated: each(IfRepeated.all),
+  }
+
+  check_changes(tzrule.parse(line), setting, 2027)
+}
