@@ -10,6 +10,7 @@ pub data Ring {
   is_moved: Bool,
 }
 
+const first_instant = -(1 << 62)
 const last_instant = 1 << 62
 
 // No offset is as large as this, so every ring is nearer than this to its due time, read as UTC.
@@ -28,6 +29,23 @@ pub fn Zone.next_ring(self, alarm: Alarm, after: Instant) -> Ring? {
     }
 
     day += 1
+  }
+
+  found
+}
+
+// Returns the last ring at or before this instant, or none if there's none within the range of
+// instants.
+pub fn Zone.last_ring(self, alarm: Alarm, until: Instant) -> Ring? {
+  // This searches backward, so of rings at the same instant, it keeps the first that it meets.
+  var found: Ring? = none
+  var day = day_of(until + offset_limit)
+  while day >= day_of((found?.at else first_instant) - offset_limit) {
+    for ring in @rings_due_on(alarm, day) {
+      if ring.at <= until and (found is not some(latest) or latest.at < ring.at) { found = ring }
+    }
+
+    day -= 1
   }
 
   found

@@ -89,6 +89,7 @@ fn check_around(zone: Zone, setting: Setting, instant: Int) {
   moments = near.flat_map(ring => [ring.at - 1, ring.at]) + [instant - 1, instant]
   for moment in moments {
     expect zone.next_ring(alarm, moment) == series.first_where(ring => ring.at > moment)
+    expect zone.last_ring(alarm, moment) == series.last_where(ring => ring.at <= moment)
   }
 }
 

@@ -27,9 +27,19 @@ fn next(line: Str, alarm: Alarm, after: Int) -> Text {
   describe(tzrule.parse(line).next_ring(alarm, after))
 }
 
+fn last(line: Str, alarm: Alarm, until: Int) -> Text {
+  describe(tzrule.parse(line).last_ring(alarm, until))
+}
+
 test "an alarm on working days passes over the weekend on which the clocks change" {
   heating = alarm_on(:weekdays([1, 2, 3, 4, 5]), 6, 45)
   expect next(new_york, heating, 1804851900) == "1805107500, due 2027-03-15 06:45:00"
+}
+
+test "the last ring may be at the very instant" {
+  heating = alarm_on(:weekdays([1, 2, 3, 4, 5]), 6, 45)
+  expect last(new_york, heating, 1804851900) == "1804851900, due 2027-03-12 06:45:00"
+  expect last(new_york, heating, 1804851899) == "1804765500, due 2027-03-11 06:45:00"
 }
 
 test "a skipped time rings at the jump, late or not at all" {
@@ -68,6 +78,9 @@ test "the due date picks the days, though the ring lands on another" {
   expect next(date_line, thursday, 1830074400) == "1830186000, moved from 2027-12-30 07:00:00"
 }
 
-test "there's no ring after the last instant" {
-  expect next("UTC0", alarm_on(daily, 0), 1 << 62) == "none"
+test "rings stop at the ends of the range of instants" {
+  midnight = alarm_on(daily, 0)
+  expect next("UTC0", midnight, 1 << 62) == "none"
+  expect last("UTC0", midnight, -(1 << 62)) == "none"
+  expect tzrule.parse("UTC0").last_ring(midnight, 1 << 62)?.at == 4611686018427360000
 }
