@@ -51,6 +51,28 @@ pub fn Zone.last_ring(self, alarm: Alarm, until: Instant) -> Ring? {
   found
 }
 
+// Gives the rings after one instant, up to and including another, earliest first, and no more than
+// `most` of them. Loop over the result with `for`, or call its `list()`.
+pub fn Zone.rings(self, alarm: Alarm, after: Instant, until: Instant, most: Int) -> Rings {
+  Rings { zone: self, alarm, after, until, most }
+}
+
+// The rings that are still to be given. Each is found when it's asked for, since a span can have
+// more than would fit in memory.
+pub type Rings { zone: read Zone, alarm: read Alarm, after: Instant, until: Instant, most: Int }
+
+pub Rings is Iterator {
+  fn next(edit self) -> Ring? {
+    if @most < 1 { return none }
+    ring = try @zone.next_ring(@alarm, @after)
+    if ring.at > @until { return none }
+
+    @after = ring.at
+    @most -= 1
+    ring
+  }
+}
+
 fn day_of(seconds: Int) -> Int { seconds.floor_div(calendar.seconds_per_day) }
 
 // Returns the rings for one day's due time, whether or not another day's fall at the same instants.

@@ -2,7 +2,7 @@
 // calendar and the zone's offsets and transitions, but neither `resolve` nor the alarms' code.
 
 import time { Date }
-import tzrule { Alarm, Days, IfRepeated, IfSkipped, LocalTime, Ring, Zone }
+import tzrule { Alarm, Days, IfRepeated, IfSkipped, Instant, LocalTime, Ring, Zone }
 import ./helpers { new_york }
 import ./lines { Line, Standard, Summer, Week, Weekday }
 
@@ -90,6 +90,12 @@ fn check_around(zone: Zone, setting: Setting, instant: Int) {
   for moment in moments {
     expect zone.next_ring(alarm, moment) == series.first_where(ring => ring.at > moment)
     expect zone.last_ring(alarm, moment) == series.last_where(ring => ring.at <= moment)
+
+    for (after, until) in [(moment, instant), (instant - 4 * 86_400, moment)] {
+      span = series.filter(ring => after < ring.at <= until)
+      expect zone.rings(alarm, after, until, Int.max_value()).list() == span
+      expect zone.rings(alarm, after, until, 2).list() == span.first_items(2)
+    }
   }
 }
 
@@ -141,4 +147,52 @@ test "every choice agrees with the model in the most awkward zones" {
   }
 
   check_changes(tzrule.parse(line), setting, 2027)
+}
+
+// The calendar repeats every 400 years, so the model can say what happens at the ends of the range.
+fn check_end(zone: Zone, setting: Setting, end: Int) {
+  cycle = 146_097 * 86_400
+  cycles = end.floor_div(cycle)
+  series = setting.series_around(zone, end - cycles * cycle).filter_map(ring => Ring {
+    at: try Instant.of(ring.at + cycles * cycle),
+    due: LocalTime { ..ring.due, year: ring.due.year + 400 * cycles },
+    is_moved: ring.is_moved,
+  })
+
+  alarm = setting.alarm()
+  inside = end - end.sign() * 4 * 86_400
+  for moment in [end, end - end.sign(), inside] {
+    expect zone.next_ring(alarm, moment) == series.first_where(ring => ring.at > moment)
+    expect zone.last_ring(alarm, moment) == series.last_where(ring => ring.at <= moment)
+  }
+
+  (after, until) = (min(inside, end), max(inside, end))
+  expect zone.rings(alarm, after, until, 99).list()
+    == series.filter(ring => after < ring.at <= until)
+}
+
+test "any alarm agrees with the model at the ends of the range" (line: Line, setting: Setting) {
+  check_end(tzrule.parse(line.write()), setting, each(-(1 << 62), 1 << 62))
+}
+
+test "the clocks may change at the very ends of the range" {
+  end = each(-(1 << 62), 1 << 62)
+  now = tzrule.parse("UTC0").to_local(end)
+  day = Date { year: 2000 + now.year.floor_mod(400), month: now.month, day: now.day }
+  date = day.day_number() - Date { ..day, month: 1, day: 1 }.day_number()
+
+  // At that very instant, the clocks go forward or back by an hour.
+  clock = "{now.hour}:{now.minute}:{now.second}"
+  zone = tzrule.parse("AAA0BBB{each(-1, 1)},{date}/{clock},J1")
+  expect zone.transitions(now.year).any(change => change.at == end)
+
+  time_of_day = (end + each(-1800, -1, 0, 1800)).floor_mod(86_400)
+  setting = Setting {
+    dates: :daily,
+    time: time_of_day,
+    if_skipped: each(IfSkipped.all),
+    if_repeated: each(IfRepeated.all),
+  }
+
+  check_end(zone, setting, end)
 }
