@@ -1,5 +1,5 @@
 # tzrule
-A Stet package that reads a one-line time zone rule, such as `EST5EDT,M3.2.0,M11.1.0`, and gives its offsets and transitions for any year. It needs no zone database, and doesn't read the clock, files or the environment.
+A Stet package that reads a one-line time zone rule, such as `EST5EDT,M3.2.0,M11.1.0`, and gives its offsets and transitions for any year, and the instants at which a recurring alarm rings. It needs no zone database, and doesn't read the clock, files or the environment.
 
 Add it to a project with `stet add DIR local/tzrule`, where DIR is this folder.
 
@@ -32,6 +32,42 @@ Its second line of output is `twice, at 1825565400 and 1825569000`. demo/main.st
 | `local.weekday()` | Its day of the week, from 0 for Sunday to 6 for Saturday. |
 
 An instant is a count of seconds since 1970 in UTC, without leap seconds. The calendar is always Gregorian, and the line's rule applies to every year, so it knows nothing of a place's history. To fit in 64 bits, an `Instant` is within ±2^62 (about 146 billion years), and a `Year` is within ±150 billion. Passing a number outside these panics in your code, so check one from outside with `Instant.of(n)`, `Year.of(n)` or `LocalTime.of`. Past the year ±146 billion, check an instant from `resolve` or `transitions` too, since it may be outside that range.
+
+## Alarms
+```stet
+import local/tzrule { Alarm }
+
+fn main() {
+  zone = tzrule.parse("EST5EDT,M3.2.0,M11.1.0")
+  heating = Alarm.of(:weekdays([1, 2, 3, 4, 5]), 6, 45) else {
+    Console.print("There's no such alarm")
+    return
+  }
+
+  slept = 1_804_851_900  // Friday 2027-03-12 06:45
+  woke = slept + 4 * 86_400
+  for ring in zone.rings(heating, slept, woke, 10) { Console.print("Missed {ring.due}") }
+  if zone.next_ring(heating, woke) is some(ring) { Console.print("Sleep until {ring.at}") }
+}
+```
+It prints `Missed 2027-03-15 06:45:00`, `Missed 2027-03-16 06:45:00` and `Sleep until 1805280300`.
+
+| Call | What it gives |
+|-|-|
+| `Alarm.of(days, hour, minute, second, if_skipped, if_repeated)` | An `Alarm`, which belongs to no zone. It's none if there are no weekdays, or any number is out of range. What follows the hour may be left out. |
+| `zone.next_ring(alarm, after)` | The first `Ring` strictly after an instant. |
+| `zone.last_ring(alarm, until)` | The last `Ring` at or before an instant. |
+| `zone.rings(alarm, after, until, most)` | The rings after one instant, up to and including the other, earliest first, and no more than `most`. It's an iterator, so loop over it or call its `list()`. |
+
+| Argument | Choices |
+|-|-|
+| `days` | `:weekdays([1, 5])`, where 0 is Sunday, and all seven make a daily alarm. `:day_of_month(31)`, where a shorter month uses its last day. `:weekday_of_month(week, weekday)`, where week 5 is the last. |
+| `if_skipped` | `:at_jump`, the default, rings at the gap's transition. `:late` rings when it would have, had the clocks not jumped. `:not_at_all` doesn't ring. |
+| `if_repeated` | `:first`, the default, `:second` or `:both`. |
+
+A `Ring` has its instant `at`, the local time that it was `due`, and `is_moved`, which is true if the clocks skipped that time. The due date picks the days, even if a moved ring lands on another. Rings at the same instant are one ring, with the latest of their due times. `at` is always an `Instant`, so at the ends of that range there may be no next or last ring.
+
+Each ring takes about the same time to find, whatever the span or the year. `rings` finds each as you ask for it, so any count is safe to pass, though `list()` needs the memory for all that it gives.
 
 ## The notation
 It's that of POSIX's `TZ` variable, with RFC 8536's wider transition times:

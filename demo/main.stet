@@ -1,19 +1,16 @@
 // A program that uses the package. An alarm clock knows only its zone's line, and has to ring once
 // on the nights when the clocks change.
 
-import tzrule { LocalTime, Zone }
+import tzrule { Alarm, Ring, Zone }
 
-// A skipped alarm rings as soon as the clocks jump, and a repeated one rings the first time.
-fn ring_time(zone: Zone, alarm: LocalTime) -> Int {
-  match zone.resolve(alarm) {
-    :unique(instant) => instant
-    :repeated(earlier, _) => earlier
-    :gap(jump) => jump.at
-  }
-}
+type NoSuchAlarm {}
 
 fn describe(zone: Zone, instant: Int) -> Text {
   "{zone.to_local(instant)} {zone.offset_at(instant).name}"
+}
+
+fn announce(zone: Zone, ring: Ring) {
+  Console.print("An alarm for {ring.due} rings at {describe(zone, ring.at)}")
 }
 
 fn main() {
@@ -22,13 +19,14 @@ fn main() {
     Console.print("After {describe(zone, change.at - 1)} comes {describe(zone, change.at)}")
   }
 
-  alarms = [
-    LocalTime { year: 2027, month: 1, day: 7, hour: 6, minute: 45 },
-    LocalTime { year: 2027, month: 3, day: 14, hour: 2, minute: 30 },
-    LocalTime { year: 2027, month: 11, day: 7, hour: 1, minute: 30 },
-  ]
+  now = 1_799_298_000  // The start of Thursday 2027-01-07 in New York.
+  heating = Alarm.of(:weekdays([1, 2, 3, 4, 5]), 6, 45) else fail NoSuchAlarm {}
+  if zone.next_ring(heating, now) is some(ring) { announce(zone, ring) }
 
-  for alarm in alarms {
-    Console.print("An alarm for {alarm} rings at {describe(zone, ring_time(zone, alarm))}")
+  // The device sleeps from an hour before each change until an hour after it. By default, a skipped
+  // time rings as the clocks jump, and a repeated one rings the first time.
+  for (change, hour) in [(1_805_007_600, 2), (1_825_567_200, 1)] {
+    nightly = Alarm.of(:weekdays([0, 1, 2, 3, 4, 5, 6]), hour, 30) else fail NoSuchAlarm {}
+    for ring in zone.rings(nightly, change - 3600, change + 3600, 10) { announce(zone, ring) }
   }
 }
