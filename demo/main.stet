@@ -3,7 +3,7 @@
 
 import tzrule { Alarm, Ring, Zone }
 
-type NoSuchAlarm {}
+data NoSuchAlarm {}
 
 fn describe(zone: Zone, instant: Int) -> Text {
   "{zone.to_local(instant)} {zone.offset_at(instant).name}"
