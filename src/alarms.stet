@@ -2,7 +2,7 @@
 
 import ./calendar { days_in_month, seconds_per_day }
 import ./date_rule { DateRule }
-import ./local_time { Hour, LocalTime, MinuteOrSecond }
+import ./local_time { Hour, LocalTime, MinuteOrSecond, day_number, to_seconds }
 
 // The dates that an alarm is due on. These hold any numbers, such as a user typed, and `Alarm.of`
 // checks them. Weekdays are from 0 for Sunday to 6.
@@ -25,7 +25,8 @@ pub type Alarm {
   pub readonly second: MinuteOrSecond,
   pub readonly if_skipped: IfSkipped,
   pub readonly if_repeated: IfRepeated,
-} where days.is_valid()
+}
+  claim @days.is_valid()
 
 pub Alarm is Equal
 
@@ -38,6 +39,22 @@ pub fn Alarm.of(
   if_skipped: IfSkipped = :at_jump,
   if_repeated: IfRepeated = :first,
 ) -> Alarm? {
+  spec is_time = 0 <= hour < 24 and 0 <= minute < 60 and 0 <= second < 60
+  spec are_days = match days {
+    :weekdays(weekdays) => weekdays.size > 0 and every weekday in weekdays { weekday is 0..=6 }
+    :day_of_month(day) => day is 1..=31
+    :weekday_of_month(week, weekday) => week is 1..=5 and weekday is 0..=6
+  }
+
+  claim (result is not none) == (are_days and is_time)
+  claim if result is some(alarm) {
+    (alarm.hour, alarm.minute, alarm.second) == (hour, minute, second)
+      and (alarm.if_skipped, alarm.if_repeated) == (if_skipped, if_repeated)
+      and every date: LocalTime { includes(alarm.days, date) == includes(days, date) }
+  }
+
+  claim terminates
+
   if not days.is_valid() { return none }
 
   Alarm {
@@ -64,10 +81,24 @@ fn Days.without_repeats(self) -> Days {
   :weekdays([0, 1, 2, 3, 4, 5, 6].filter(weekday => weekdays.has(weekday)))
 }
 
+// The number of a day. This reaches well past the first and last instants.
+pub type DueDay = Int where -54_000_000_000_000 <= it <= 54_000_000_000_000
+
 // Returns when the alarm is due on the day with this number, or none if it isn't one of its days.
-pub fn due_on(alarm: Alarm, day: Int) -> LocalTime? {
+pub fn due_on(alarm: Alarm, day: DueDay) -> LocalTime? {
+  claim if result is some(due) { is_due(alarm, due) and day_number(due) == day }
+  claim every local: LocalTime {
+    if is_due(alarm, local) and day_number(local) == day { result == local }
+  }
+
   time = alarm.hour * 3600 + alarm.minute * 60 + alarm.second
   due = local_time.from_seconds(day * seconds_per_day + time)
+  prove every local: LocalTime {
+    if to_seconds(local) == to_seconds(due) { local == due }
+  } by {
+    local_time.seconds_identify(local, due)
+  }
+
   is_chosen = match alarm.days {
     :weekdays(weekdays) => weekdays.has(due.weekday())
     :day_of_month(chosen) => due.day == min(chosen, days_in_month(due.year, due.month))
@@ -76,4 +107,21 @@ pub fn due_on(alarm: Alarm, day: Int) -> LocalTime? {
   }
 
   if is_chosen { due } else { none }
+}
+
+// Whether the alarm is due when a calendar and a clock show this.
+pub spec fn is_due(alarm: Alarm, local: LocalTime) -> Bool {
+  (local.hour, local.minute, local.second) == (alarm.hour, alarm.minute, alarm.second)
+    and includes(alarm.days, local)
+}
+
+spec fn includes(days: Days, date: LocalTime) -> Bool {
+  days_left = days_in_month(date.year, date.month) - date.day
+  match days {
+    :weekdays(weekdays) => weekdays.has(date.weekday())
+    :day_of_month(day) => date.day == day or (date.day < day and days_left == 0)
+    :weekday_of_month(5, weekday) => date.weekday() == weekday and days_left < 7
+    :weekday_of_month(week, weekday) =>
+      date.weekday() == weekday and 7 * (week - 1) < date.day <= 7 * week
+  }
 }

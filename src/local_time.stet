@@ -54,7 +54,12 @@ pub fn LocalTime.of(
 }
 
 // Sunday is 0 and Saturday is 6, as in a line.
-pub fn LocalTime.weekday(self) -> Weekday { calendar.weekday_of(day_number(self)) }
+pub fn LocalTime.weekday(self) -> Weekday {
+  // 1970 began on a Thursday, and the weekday moves on at each midnight.
+  claim result == (to_seconds(self).floor_div(24 * 60 * 60) + 4).floor_mod(7)
+
+  calendar.weekday_of(day_number(self))
+}
 
 LocalTime is Shown {
   fn text(self) -> Text {

@@ -76,7 +76,7 @@ pub Rings is Iterator {
 fn day_of(seconds: Int) -> Int { seconds.floor_div(calendar.seconds_per_day) }
 
 // Returns the rings for one day's due time, whether or not another day's fall at the same instants.
-fn Zone.rings_due_on(self, alarm: Alarm, day: Int) -> List<Ring> {
+fn Zone.rings_due_on(self, alarm: Alarm, day: alarms.DueDay) -> List<Ring> {
   due = alarms.due_on(alarm, day) else return []
   resolution = @resolve(due)
   instants: List<Int> = match resolution {
