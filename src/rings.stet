@@ -19,13 +19,32 @@ const offset_limit = 26 * 3600
 // Returns the first ring strictly after this instant, or none if there are no more within the range
 // of instants.
 pub fn Zone.next_ring(self, alarm: Alarm, after: Instant) -> Ring? {
+  claim if result is some(next) { @has_ring(alarm, next) and next.at > after }
+  claim every ring: Ring {
+    if @calls_for(alarm, ring) and ring.at > after { result is some(next) and next.at <= ring.at }
+  }
+
+  claim terminates
+
   // The clocks can change by more than a day, so a later day's ring may come sooner. The search
   // goes on until none could. Of rings at the same instant, it keeps the last that it meets.
   var found: Ring? = none
   var day = day_of(after - offset_limit)
   while day <= day_of((found?.at else last_instant) + offset_limit) {
-    for ring in @rings_due_on(alarm, day) {
-      if after < ring.at <= (found?.at else ring.at) { found = ring }
+    invariant if found is some(next) {
+      @calls_for(alarm, next) and next.at > after and day_number(next.due) < day
+    }
+
+    invariant every other: Ring {
+      if @calls_for(alarm, other) and other.at > after and day_number(other.due) < day {
+        found is some(next) and (next.at < other.at or next.stands_for(other))
+      }
+    }
+
+    decreases 54_000_000_000_000 - day
+
+    if @rings_due_on(alarm, day).first_where(ring => ring.at > after) is some(ring) {
+      if ring.at <= (found?.at else last_instant) { found = ring }
     }
 
     day += 1
@@ -37,12 +56,31 @@ pub fn Zone.next_ring(self, alarm: Alarm, after: Instant) -> Ring? {
 // Returns the last ring at or before this instant, or none if there's none within the range of
 // instants.
 pub fn Zone.last_ring(self, alarm: Alarm, until: Instant) -> Ring? {
+  claim if result is some(last) { @has_ring(alarm, last) and last.at <= until }
+  claim every ring: Ring {
+    if @calls_for(alarm, ring) and ring.at <= until { result is some(last) and last.at >= ring.at }
+  }
+
+  claim terminates
+
   // This searches backward, so of rings at the same instant, it keeps the first that it meets.
   var found: Ring? = none
   var day = day_of(until + offset_limit)
   while day >= day_of((found?.at else first_instant) - offset_limit) {
-    for ring in @rings_due_on(alarm, day) {
-      if ring.at <= until and (found is not some(latest) or latest.at < ring.at) { found = ring }
+    invariant if found is some(last) {
+      @calls_for(alarm, last) and last.at <= until and day_number(last.due) > day
+    }
+
+    invariant every other: Ring {
+      if @calls_for(alarm, other) and other.at <= until and day_number(other.due) > day {
+        found is some(last) and (last.at > other.at or last.stands_for(other))
+      }
+    }
+
+    decreases 54_000_000_000_000 + day
+
+    if @rings_due_on(alarm, day).last_where(ring => ring.at <= until) is some(ring) {
+      if found is not some(latest) or ring.at > latest.at { found = ring }
     }
 
     day -= 1
@@ -77,8 +115,21 @@ fn day_of(seconds: Int) -> Int { seconds.floor_div(calendar.seconds_per_day) }
 
 // Returns the rings for one day's due time, whether or not another day's fall at the same instants.
 fn Zone.rings_due_on(self, alarm: Alarm, day: alarms.DueDay) -> List<Ring> {
+  claim every ring in result { @calls_for(alarm, ring) and day_number(ring.due) == day }
+  claim every ring: Ring {
+    if @calls_for(alarm, ring) and day_number(ring.due) == day { result.has(ring) }
+  }
+
+  claim result.size <= 2 and if result.size == 2 { result[0].at < result[1].at }
+
   due = alarms.due_on(alarm, day) else return []
   resolution = @resolve(due)
+  prove every at: Int {
+    if resolution is :gap(jump) and @jumps_over(at, to_seconds(due)) { at == jump.at }
+  } by {
+    if resolution is :gap(jump) { one_jump_skips_a_time(self, at, jump.at, to_seconds(due)) }
+  }
+
   instants: List<Int> = match resolution {
     :unique(instant) => [instant]
     :repeated(earlier, later) => match alarm.if_repeated {
@@ -88,10 +139,64 @@ fn Zone.rings_due_on(self, alarm: Alarm, day: alarms.DueDay) -> List<Ring> {
     }
     :gap(jump) => match alarm.if_skipped {
       :at_jump => [jump.at]
-      :late => [local_time.to_seconds(due) - jump.before.seconds_east]
+      :late => [to_seconds(due) - jump.before.seconds_east]
       :not_at_all => []
     }
   }
 
   instants.filter_map(at => Ring { at: try Instant.of(at), due, is_moved: resolution is :gap(_) })
+}
+
+// Whether this is one of the alarm's rings. This is the series that every way of asking agrees on.
+internal spec fn Zone.has_ring(self, alarm: Alarm, ring: Ring) -> Bool {
+  @calls_for(alarm, ring) and every other: Ring {
+    if @calls_for(alarm, other) and other.at == ring.at { ring.stands_for(other) }
+  }
+}
+
+// Rings at the same instant are one ring, which gives the latest of their due times.
+spec fn Ring.stands_for(self, other: Ring) -> Bool {
+  @at == other.at and to_seconds(@due) >= to_seconds(other.due)
+}
+
+// Whether the ring's due time calls for it, as someone who watched the clocks would tell. This
+// checks `rings_due_on`, so it mustn't call that or `resolve`.
+internal spec fn Zone.calls_for(self, alarm: Alarm, ring: Ring) -> Bool {
+  claim if result { (ring.at - to_seconds(ring.due)).abs() < offset_limit }
+
+  if not alarms.is_due(alarm, ring.due) { return false }
+
+  due = to_seconds(ring.due)
+  if not ring.is_moved {
+    return @clock_at(ring.at) == due and match alarm.if_repeated {
+      :first => every instant: WideInstant {
+        if @clock_at(instant) == due { ring.at <= instant }
+      }
+      :second => every instant: WideInstant {
+        if @clock_at(instant) == due { ring.at >= instant }
+      }
+      :both => true
+    }
+  }
+
+  is_skipped = every instant: WideInstant { @clock_at(instant) != due }
+  is_skipped and match alarm.if_skipped {
+    :at_jump => @jumps_over(ring.at, due)
+    :late => any jump: Int {
+      @jumps_over(jump, due) and ring.at + @offset_in_force(jump - 1).seconds_east == due
+    }
+    :not_at_all => false
+  }
+}
+
+spec fn Zone.jumps_over(self, at: Int, clock: Int) -> Bool {
+  -widest_instant < at <= widest_instant and @clock_at(at - 1) < clock < @clock_at(at)
+}
+
+proof fn one_jump_skips_a_time(zone: Zone, a: Int, b: Int, clock: Int) {
+  claim if zone.jumps_over(a, clock) and zone.jumps_over(b, clock) { a == b }
+
+  if zone.summer is some(daylight) and zone.jumps_over(a, clock) and zone.jumps_over(b, clock) {
+    summer.like_switches_are_far_apart(daylight.schedule, a, b)
+  }
 }

@@ -149,3 +149,24 @@ proof fn switch_is_a_change(schedule: Schedule, instant: Int, year: Year) {
     edge_is_a_change(schedule, instant, year, own_year)
   }
 }
+
+// The clocks change in the same direction only about once a year.
+pub proof fn like_switches_are_far_apart(schedule: Schedule, a: WideInstant, b: WideInstant) {
+  require a > -widest_instant, b > -widest_instant
+  require schedule.is_summer(a - 1) != schedule.is_summer(a)
+  require schedule.is_summer(b - 1) != schedule.is_summer(b)
+  require schedule.is_summer(a) == schedule.is_summer(b)
+
+  claim a == b or (a - b).abs() > 300 * seconds_per_day
+
+  spec change = if schedule.is_summer(a) { schedule.start } else { schedule.end }
+  prove any year: WideYear { change.instant_in(year) == a }
+  prove any year: WideYear { change.instant_in(year) == b }
+  prove every one: WideYear {
+    every other: WideYear {
+      if one < other {
+        change.instant_in(other) - change.instant_in(one) > 300 * seconds_per_day
+      }
+    }
+  }
+}
