@@ -3,7 +3,7 @@
 import ./src/calendar { WideYear }
 import ./src/local_time
 import ./src/summer { Change, PeriodYear, Schedule }
-import ./tzrule { Instant, LocalTime, Transition, Year, Zone }
+import ./tzrule { Alarm, Instant, LocalTime, Ring, Transition, Year, Zone }
 
 // Converting an instant to local time and back always includes the original second.
 pub proof fn round_trip_includes_the_instant(zone: Zone, instant: Instant) {
@@ -75,4 +75,77 @@ pub proof fn answers_can_be_passed_back(zone: Zone, local: LocalTime, year: Year
   claim if local.year.abs() <= 146_000_000_000 and zone.resolve(local) is :gap(jump) {
     Instant.of(jump.at) is not none
   }
+}
+
+// No two of an alarm's rings are at the same instant, so an instant says which ring is meant.
+pub proof fn an_instant_has_one_ring(zone: Zone, alarm: Alarm) {
+  claim every a: Ring, b: Ring {
+    if zone.has_ring(alarm, a) and zone.has_ring(alarm, b) and a.at == b.at { a == b }
+  } by {
+    local_time.seconds_identify(a.due, b.due)
+  }
+}
+
+// A loop over `rings` gets the earliest rings of the span, once each and in order. It only misses
+// any if it has as many as it asked for.
+pub fn rings_are_exact(
+  zone: Zone,
+  alarm: Alarm,
+  after: Instant,
+  until: Instant,
+  most: Int,
+) -> List<Ring> {
+  claim result.size <= max(most, 0)
+  claim every ring in result { zone.has_ring(alarm, ring) and after < ring.at <= until }
+  claim every i in 1..result.size { result[i - 1].at < result[i].at }
+  claim every ring: Ring {
+    if zone.has_ring(alarm, ring) and after < ring.at <= until and not result.has(ring) {
+      result.size >= most and every given in result { given.at < ring.at }
+    }
+  }
+
+  var rings = zone.rings(alarm, after, until, most), given = List<Ring>()
+  loop {
+    invariant rings.zone == zone and rings.alarm == alarm and rings.until == until
+    invariant rings.most == most - given.size and given.size <= max(most, 0)
+    invariant rings.after == (given.last()?.at else after) and rings.after >= after
+    invariant every ring in given {
+      zone.has_ring(alarm, ring) and after < ring.at <= min(rings.after, until)
+    }
+
+    invariant every i in 1..given.size { given[i - 1].at < given[i].at }
+    invariant every ring: Ring {
+      if zone.has_ring(alarm, ring) and after < ring.at <= rings.after { given.has(ring) }
+    }
+
+    next = rings.next() else return given
+    proof an_instant_has_one_ring(zone, alarm)
+    given.push(next)
+  }
+}
+
+// A device that sleeps until the next ring finds that same ring as the last when it wakes. If it
+// wakes early, it's still told of that ring, and of no new one in the meantime.
+pub proof fn sleeping_loses_no_ring(zone: Zone, alarm: Alarm, slept: Instant, woke: Instant) {
+  require slept <= woke
+
+  spec next = zone.next_ring(alarm, slept)
+  spec last = zone.last_ring(alarm, woke)
+
+  claim if next?.at == woke { last == next }
+  claim if next is not some(ring) or woke < ring.at {
+    zone.next_ring(alarm, woke) == next and last == zone.last_ring(alarm, slept)
+  }
+
+  an_instant_has_one_ring(zone, alarm)
+}
+
+// Nobody is woken at the wrong time without being told, or told so when the time did happen.
+pub proof fn only_a_moved_ring_is_off_time(zone: Zone, alarm: Alarm, ring: Ring) {
+  require zone.has_ring(alarm, ring)
+
+  claim (zone.to_local(ring.at) == ring.due) == not ring.is_moved
+  claim ring.is_moved == (zone.resolve(ring.due) is :gap(_))
+
+  local_time.seconds_identify(zone.to_local(ring.at), ring.due)
 }

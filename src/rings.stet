@@ -97,10 +97,18 @@ pub fn Zone.rings(self, alarm: Alarm, after: Instant, until: Instant, most: Int)
 
 // The rings that are still to be given. Each is found when it's asked for, since a span can have
 // more than would fit in memory.
-pub type Rings { zone: read Zone, alarm: read Alarm, after: Instant, until: Instant, most: Int }
+pub type Rings {
+  internal zone: read Zone,
+  internal alarm: read Alarm,
+  internal after: Instant,
+  internal until: Instant,
+  internal most: Int,
+}
 
 pub Rings is Iterator {
   fn next(edit self) -> Ring? {
+    claim terminates
+
     if @most < 1 { return none }
     ring = try @zone.next_ring(@alarm, @after)
     if ring.at > @until { return none }
