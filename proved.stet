@@ -149,3 +149,14 @@ pub proof fn only_a_moved_ring_is_off_time(zone: Zone, alarm: Alarm, ring: Ring)
 
   local_time.seconds_identify(zone.to_local(ring.at), ring.due)
 }
+
+// No zone silences an alarm. Away from the ends of the range, there's a ring within 80 days each
+// way.
+pub proof fn an_alarm_keeps_ringing(zone: Zone, alarm: Alarm, from: Instant, to: Instant) {
+  require to - from == 80 * 86_400
+
+  claim zone.next_ring(alarm, from) is some(next) and next.at <= to
+  claim zone.last_ring(alarm, to) is some(last) and last.at > from
+
+  tzrule.rings_are_never_far_apart(zone, alarm, from, to)
+}

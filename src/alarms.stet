@@ -1,8 +1,8 @@
 // Alarms, and the local times at which they're due.
 
-import ./calendar { days_in_month, seconds_per_day }
+import ./calendar { Month, days_in_month, seconds_per_day }
 import ./date_rule { DateRule }
-import ./local_time { Hour, LocalTime, MinuteOrSecond, day_number, to_seconds }
+import ./local_time { Hour, LocalTime, MinuteOrSecond, Year, day_number, to_seconds }
 
 // The dates that an alarm is due on. These hold any numbers, such as a user typed, and `Alarm.of`
 // checks them. Weekdays are from 0 for Sunday to 6.
@@ -124,4 +124,32 @@ spec fn includes(days: Days, date: LocalTime) -> Bool {
     :weekday_of_month(week, weekday) =>
       date.weekday() == weekday and 7 * (week - 1) < date.day <= 7 * week
   }
+}
+
+// Returns a time at which the alarm is due in this month.
+spec fn due_in(alarm: Alarm, year: Year, month: Month) -> LocalTime {
+  claim is_due(alarm, result)
+
+  first = calendar.first_of_month(year, month)
+  day = match alarm.days {
+    :weekdays(weekdays) => DateRule.weekday(month, 1, weekdays[0]).day_in(year) - first + 1
+    :day_of_month(chosen) => min(chosen, days_in_month(year, month))
+    :weekday_of_month(week, weekday) =>
+      DateRule.weekday(month, week, weekday).day_in(year) - first + 1
+  }
+
+  LocalTime { year, month, day, hour: alarm.hour, minute: alarm.minute, second: alarm.second }
+}
+
+// Returns a time at which the alarm is due in the five weeks from this day.
+pub spec fn due_soon(alarm: Alarm, day: DueDay) -> LocalTime {
+  claim is_due(alarm, result) and day <= day_number(result) < day + 35
+
+  year = calendar.year_of(day)
+  month = calendar.month_of(year, day)
+  this_month = due_in(alarm, year, month)
+  if day_number(this_month) >= day { return this_month }
+
+  proof calendar.months_follow_each_other(year, month)
+  if month == 12 { due_in(alarm, year + 1, 1) } else { due_in(alarm, year, month + 1) }
 }
