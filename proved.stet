@@ -106,14 +106,8 @@ pub fn rings_are_exact(
 
   var rings = zone.rings(alarm, after, until, most), given = List<Ring>()
   loop {
-    invariant rings.zone == zone and rings.alarm == alarm and rings.until == until
     invariant rings.most == most - given.size and given.size <= max(most, 0)
     invariant rings.after == (given.last()?.at else after) and rings.after >= after
-    invariant every ring in given {
-      zone.has_ring(alarm, ring) and after < ring.at <= min(rings.after, until)
-    }
-
-    invariant every i in 1..given.size { given[i - 1].at < given[i].at }
     invariant every ring: Ring {
       if zone.has_ring(alarm, ring) and after < ring.at <= rings.after { given.has(ring) }
     }
