@@ -92,6 +92,8 @@ pub fn Zone.last_ring(self, alarm: Alarm, until: Instant) -> Ring? {
 // Gives the rings after one instant, up to and including another, earliest first, and no more than
 // `most` of them. Loop over the result with `for`, or call its `list()`.
 pub fn Zone.rings(self, alarm: Alarm, after: Instant, until: Instant, most: Int) -> Rings {
+  claim terminates
+
   Rings { zone: self, alarm, after, until, most }
 }
 
