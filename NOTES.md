@@ -15,7 +15,7 @@ None.
    instants. I'm never given an instant at which the clock shows something else.
 5. A year's transitions are all of its changes of offset, in order, and nothing else. A transition
    belongs to its year in UTC.
-6. No line, zone, alarm, count, `Instant`, `Year` or `LocalTime` makes a call crash or hang.
+6. No line, zone, alarm, pause, count, `Instant`, `Year` or `LocalTime` makes a call crash or hang.
 7. `resolve` and `transitions` answer in the years past ±146 billion too. Those answers may not be
    `Instant`s, and README.md warns of that.
 8. An alarm's rings in a zone are one fixed series. Whichever way I ask, and from whatever instant,
@@ -23,6 +23,8 @@ None.
    - An alarm is due at its time of day on its weekdays, on its day of each month (a shorter month's
      last), or on its weekday in week 1 to 5 of each month (5 is the last). The due date picks the
      days, even if the ring lands on another.
+   - It isn't due from the first date of its pause to the last, both included, and those dates'
+     rings aren't made up afterwards. The due date counts here too.
    - A skipped due time rings at the jump (the default), or when it would have without the jump, or
      not at all. Such a ring, and no other, is marked as moved.
    - A repeated one rings at the first instant (the default), the second, or both.
@@ -30,9 +32,15 @@ None.
    - Rings exist only within the range of instants, so a ring's can always be passed back.
 9. At a ring that isn't marked as moved, the clocks show exactly its due time.
 10. The time that it takes to find rings depends on how many are given, and not on the length of the
-    span or on the year.
+    span or of the pause, or on the year.
 11. An alarm with no weekdays, or with a number out of range, is refused without a crash. A weekday
     given twice counts once.
+12. An alarm never rings for a date within its pause, whichever way I ask.
+13. A pause takes no ring away from any other date.
+14. A pause may have any dates that a `LocalTime` can. One with a date that doesn't exist, or whose
+    last date is before its first, is refused without a crash.
+15. An alarm has at most one pause, so a new one replaces the old. Pausing gives a new alarm and
+    changes nothing else: with the pause taken off, it equals the alarm that was never paused.
 
 ## Other rules
 - Whitespace around a line, such as a final newline, is ignored. Whitespace inside it is refused.
@@ -49,3 +57,5 @@ None.
   their due times can be out of order.
 - At the ends of the range of instants, a ring that falls outside is dropped. The other instant of a
   repeated time doesn't stand in for it.
+- Where two dates' rings would be one, and only the later date is paused, the alarm still rings at
+  that instant. The ring then has the earlier date's due time.
