@@ -19,6 +19,7 @@ import ./src/summer { Change, Schedule, WideInstant, widest_instant }
 pub type Instant = Int where -(1 << 62) <= it <= 1 << 62
 
 pub type LocalTime = local_time.LocalTime
+pub type LocalDate = local_time.LocalDate
 pub type Year = local_time.Year
 pub type Month = calendar.Month
 pub type Weekday = calendar.Weekday
@@ -30,6 +31,7 @@ pub type Alarm = alarms.Alarm
 pub type Days = alarms.Days
 pub type IfSkipped = alarms.IfSkipped
 pub type IfRepeated = alarms.IfRepeated
+pub type Pause = alarms.Pause
 
 // One of a zone's two kinds of time.
 pub data Offset {

@@ -2,7 +2,7 @@
 
 import ./calendar { Month, days_in_month, seconds_per_day }
 import ./date_rule { DateRule }
-import ./local_time { Hour, LocalTime, MinuteOrSecond, Year, day_number, to_seconds }
+import ./local_time { Hour, LocalDate, LocalTime, MinuteOrSecond, Year, day_number, to_seconds }
 
 // The dates that an alarm is due on. These hold any numbers, such as a user typed, and `Alarm.of`
 // checks them. Weekdays are from 0 for Sunday to 6.
@@ -17,6 +17,9 @@ pub type IfSkipped = at_jump | late | not_at_all
 // When to ring if the clocks show the due time twice.
 pub type IfRepeated = first | second | both
 
+// The dates on which an alarm isn't due. It includes both of these.
+pub data Pause { first: LocalDate, last: LocalDate }
+
 // A time of day that recurs, in no particular zone.
 pub type Alarm {
   pub readonly days: Days,
@@ -25,6 +28,7 @@ pub type Alarm {
   pub readonly second: MinuteOrSecond,
   pub readonly if_skipped: IfSkipped,
   pub readonly if_repeated: IfRepeated,
+  pub readonly pause: Pause? = none,
 }
   claim @days.is_valid()
 
@@ -66,6 +70,21 @@ pub fn Alarm.of(
     if_repeated,
   }
 }
+
+// Returns the alarm with this pause in place of any that it had. Each date is a year, a month and a
+// day. It returns none if either date doesn't exist, or if the last is before the first.
+pub fn Alarm.with_pause(self, first: (Int, Int, Int), last: (Int, Int, Int)) -> Alarm? {
+  if last < first { return none }
+
+  pause = Pause {
+    first: try LocalDate.of(first.0, first.1, first.2),
+    last: try LocalDate.of(last.0, last.1, last.2),
+  }
+
+  Alarm { ..self, pause }
+}
+
+pub fn Alarm.without_pause(self) -> Alarm { Alarm { ..self, pause: none } }
 
 fn Days.is_valid(self) -> Bool {
   match self {

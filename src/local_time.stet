@@ -63,9 +63,24 @@ pub fn LocalTime.weekday(self) -> Weekday {
 
 LocalTime is Shown {
   fn text(self) -> Text {
-    sign = if @year < 0 { "-" } else { "" }
-    date = "{sign}{@year.abs().zero_pad(4)}-{@month.zero_pad(2)}-{@day.zero_pad(2)}"
+    date = LocalDate { year: @year, month: @month, day: @day }
     "{date} {@hour.zero_pad(2)}:{@minute.zero_pad(2)}:{@second.zero_pad(2)}"
+  }
+}
+
+// A whole day, in no particular zone.
+pub data LocalDate { year: Year, month: Month, day: Day } where day <= days_in_month(year, month)
+
+// Returns none if there's no such date.
+pub fn LocalDate.of(year: Int, month: Int, day: Int) -> LocalDate? {
+  midnight = try LocalTime.of(year, month, day)
+  LocalDate { year: midnight.year, month: midnight.month, day: midnight.day }
+}
+
+LocalDate is Shown {
+  fn text(self) -> Text {
+    sign = if @year < 0 { "-" } else { "" }
+    "{sign}{@year.abs().zero_pad(4)}-{@month.zero_pad(2)}-{@day.zero_pad(2)}"
   }
 }
 
