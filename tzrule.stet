@@ -10,7 +10,7 @@ import scan { Scanner }
 import ./src/alarms
 import ./src/calendar
 import ./src/date_rule { DateRule }
-import ./src/local_time { day_number, to_seconds }
+import ./src/local_time { day_number, day_number_of, to_seconds }
 import ./src/notation
 import ./src/summer { Change, Schedule, WideInstant, widest_instant }
 

@@ -2,7 +2,9 @@
 
 import ./calendar { Month, days_in_month, seconds_per_day }
 import ./date_rule { DateRule }
-import ./local_time { Hour, LocalDate, LocalTime, MinuteOrSecond, Year, day_number, to_seconds }
+import ./local_time {
+  Hour, LocalDate, LocalTime, MinuteOrSecond, Year, day_number, day_number_of, to_seconds,
+}
 
 // The dates that an alarm is due on. These hold any numbers, such as a user typed, and `Alarm.of`
 // checks them. Weekdays are from 0 for Sunday to 6.
@@ -103,12 +105,21 @@ fn Days.without_repeats(self) -> Days {
 // The number of a day. This reaches well past the first and last instants.
 pub type DueDay = Int where -54_000_000_000_000 <= it <= 54_000_000_000_000
 
-// Returns when the alarm is due on the day with this number, or none if it isn't one of its days.
+// Returns the alarm's pause, if the day with this number is within it.
+pub fn pause_on(alarm: Alarm, day: Int) -> Pause? {
+  pause = try alarm.pause
+  if day_number_of(pause.first) <= day <= day_number_of(pause.last) { pause } else { none }
+}
+
+// Returns when the alarm is due on the day with this number, or none if it's paused then or that
+// isn't one of its days.
 pub fn due_on(alarm: Alarm, day: DueDay) -> LocalTime? {
   claim if result is some(due) { is_due(alarm, due) and day_number(due) == day }
   claim every local: LocalTime {
     if is_due(alarm, local) and day_number(local) == day { result == local }
   }
+
+  if pause_on(alarm, day) is not none { return none }
 
   time = alarm.hour * 3600 + alarm.minute * 60 + alarm.second
   due = local_time.from_seconds(day * seconds_per_day + time)

@@ -88,6 +88,10 @@ pub fn day_number(local: LocalTime) -> Int {
   first_of_month(local.year, local.month) + local.day - 1
 }
 
+pub fn day_number_of(date: LocalDate) -> Int {
+  day_number(LocalTime { year: date.year, month: date.month, day: date.day })
+}
+
 pub fn to_seconds(local: LocalTime) -> Int {
   day_number(local) * seconds_per_day + local.hour * 3600 + local.minute * 60 + local.second
 }

@@ -150,3 +150,112 @@ test "there are no rings for a count below one, or if the span is empty" {
   expect between("UTC0", midnight, 1 << 62, -(1 << 62), 2).is_empty()
   expect between("UTC0", midnight, 86_400, 86_400, 2).is_empty()
 }
+
+fn paused(alarm: Alarm, from: (Int, Int, Int), to: (Int, Int, Int)) -> Alarm {
+  alarm.with_pause(from, to) else panic("a test's pause is invalid")
+}
+
+fn paused_on(alarm: Alarm, date: (Int, Int, Int)) -> Alarm { paused(alarm, date, date) }
+
+fn holiday_heating() -> Alarm {
+  paused(alarm_on(:weekdays([1, 2, 3, 4, 5]), 6, 45), (2027, 12, 24), (2028, 1, 3))
+}
+
+test "the next and last rings are on either side of a pause" {
+  heating = holiday_heating()
+  expect next(new_york, heating, 1829562300) == "1830599100, due 2028-01-04 06:45:00"
+  expect next(new_york, heating, 1830099600) == "1830599100, due 2028-01-04 06:45:00"
+  expect last(new_york, heating, 1830099600) == "1829562300, due 2027-12-23 06:45:00"
+}
+
+test "a pause doesn't use up a span's count" {
+  expect between(new_york, holiday_heating(), 1829494800, 1832950800, 3) == [
+    "1829562300, due 2027-12-23 06:45:00",
+    "1830599100, due 2028-01-04 06:45:00",
+    "1830685500, due 2028-01-05 06:45:00",
+  ]
+}
+
+test "a pause goes by the local date, and not by that in UTC" {
+  nightly = paused_on(alarm_on(daily, 23, 30), (2027, 7, 4))
+  expect between(new_york, nightly, 1814630400, 1814889600, 10)
+    == ["1814671800, due 2027-07-03 23:30:00", "1814844600, due 2027-07-05 23:30:00"]
+}
+
+test "a skipped or repeated time doesn't ring on a paused date" {
+  skipped = paused_on(alarm_on(daily, 2, 30), (2027, 3, 14))
+  repeated = paused_on(alarm_on(daily, 1, 30, if_repeated: :both), (2027, 11, 7))
+  expect next(new_york, skipped, 1804957200) == "1805092200, due 2027-03-15 02:30:00"
+  expect between(new_york, repeated, 1825516800, 1825606800, 10).is_empty()
+}
+
+test "a monthly ring that's paused isn't made up afterwards" {
+  monthly = paused(alarm_on(:day_of_month(31), 0), (2028, 2, 29), (2028, 3, 30))
+  expect between("JST-9", monthly, 1830265200, 1861887600, 3) == [
+    "1832857200, due 2028-01-31 00:00:00",
+    "1838041200, due 2028-03-31 00:00:00",
+    "1840633200, due 2028-04-30 00:00:00",
+  ]
+}
+
+test "dates ring again when their pause is replaced or taken off" {
+  again = paused(holiday_heating(), (2027, 12, 27), (2027, 12, 28))
+  expect between(new_york, again, 1829562300, 1 << 62, 2)
+    == ["1829648700, due 2027-12-24 06:45:00", "1830080700, due 2027-12-29 06:45:00"]
+  expect between(new_york, again.without_pause(), 1829562300, 1 << 62, 2)
+    == ["1829648700, due 2027-12-24 06:45:00", "1829907900, due 2027-12-27 06:45:00"]
+}
+
+test "a pause goes by the due date, though the ring lands on another" {
+  thursday = alarm_on(:weekdays([4]), 7, 0, :late)
+  expect next(date_line, paused_on(thursday, (2027, 12, 31)), 1830074400)
+    == "1830186000, moved from 2027-12-30 07:00:00"
+  expect next(date_line, paused_on(thursday, (2027, 12, 30)), 1830074400)
+    == "1830704400, due 2028-01-06 07:00:00"
+}
+
+test "a ring that two dates share is kept for the one that isn't paused" {
+  (day, kept) = each(
+    (30, "1830186000, due 2027-12-31 07:00:00"),
+    (31, "1830186000, moved from 2027-12-30 07:00:00"),
+  )
+  late = paused_on(alarm_on(daily, 7, 0, :late), (2027, 12, day))
+  expect next(date_line, late, 1830099600) == kept
+  expect last(date_line, late, 1830247200) == kept
+  expect between(date_line, late, 1830099600, 1830247200, 10) == [kept]
+}
+
+test "a ring that comes between two of a paused date's is kept" {
+  jump = at("2027-07-18 12:00:00")
+  (day, kept) = each((18, [19, 19, 20]), (19, [18, 18, 20]))
+  both = paused_on(alarm_on(daily, 7, if_repeated: :both), (2027, 7, day))
+  rings = tzrule.parse(two_days).rings(both, jump - 2 * 86_400, jump + 3 * 86_400, 10)
+  expect rings.map(ring => ring.due.day) == kept
+}
+
+test "a pause of billions of years is passed over at once" {
+  far = 146_000_000_000
+  midnight = paused(alarm_on(daily, 0), (1970 - far, 1, 1), (1969 + far, 12, 31))
+
+  // 400 years have 146,097 days.
+  seconds = far / 400 * 146_097 * 86_400
+  before = "{-seconds - 86_400}, due {1969 - far}-12-31 00:00:00"
+  after = "{seconds}, due {1970 + far}-01-01 00:00:00"
+  expect next("UTC0", midnight, 0) == after and last("UTC0", midnight, 0) == before
+  expect between("UTC0", midnight, -seconds - 86_401, 1 << 62, 2) == [before, after]
+}
+
+test "a pause may reach past the ends of the range of instants" {
+  earliest = (-150_000_000_000, 1, 1)
+  latest = (150_000_000_000, 12, 31)
+  midnight = alarm_on(daily, 0)
+  instant = each(-(1 << 62), 0, 1 << 62)
+  silent = paused(midnight, earliest, latest)
+  expect next(new_york, silent, instant) == "none" and last(new_york, silent, instant) == "none"
+  expect between(new_york, silent, instant, 1 << 62, Int.max_value()).is_empty()
+
+  expect next("UTC0", paused(midnight, earliest, (1969, 12, 31)), -(1 << 62))
+    == "0, due 1970-01-01 00:00:00"
+  expect last("UTC0", paused(midnight, (1970, 1, 2), latest), 1 << 62)
+    == "0, due 1970-01-01 00:00:00"
+}
