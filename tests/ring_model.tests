@@ -26,6 +26,25 @@ fn Setting.alarm(self) -> Alarm {
     else panic("a valid alarm was refused")
 }
 
+type DaysAway = Int where -80 <= it <= 80
+
+// A pause between two dates, in either order. They're counted from the day of the instant that's
+// asked about, so that the pause is near enough to matter.
+data Holiday { one_end: DaysAway, other_end: DaysAway }
+
+fn Holiday.dates(self, instant: Int) -> List<Date> {
+  first = time.date(Moment.from_seconds(instant + min(@one_end, @other_end) * 86_400))
+  last = time.date(Moment.from_seconds(instant + max(@one_end, @other_end) * 86_400))
+  first.through(last)
+}
+
+// Pauses the alarm on these dates, if there are any.
+fn paused_on(alarm: Alarm, dates: [Date], years_later: Int = 0) -> Alarm {
+  typed = dates.map(date => (date.year + years_later, Int(date.month), Int(date.day)))
+  if typed.is_empty() { return alarm }
+  alarm.with_pause(typed[0], typed[typed.size - 1]) else panic("a valid pause was refused")
+}
+
 fn Dates.in_month(self, year: Int, month: Int) -> List<Date> {
   last = Date { year, month, day: time.days_in_month(year, month) }
   all = Date { year, month, day: 1 }.through(last)
@@ -64,16 +83,19 @@ fn Setting.rings_for(self, zone: Zone, date: Date, jumps: [tzrule.Transition]) -
   }
 }
 
-// Lists the rings that are due within three months of the instant's, earliest first.
-fn Setting.series_around(self, zone: Zone, instant: Int) -> List<Ring> {
+// Lists the rings that are due within three months of the instant's, or six if they have to reach
+// past a holiday, earliest first.
+fn Setting.series_around(self, zone: Zone, instant: Int, paused: [Date]) -> List<Ring> {
   today = time.date(Moment.from_seconds(instant))
   jumps = [today.year - 1, today.year, today.year + 1].flat_map(year => zone.transitions(year))
   this_month = today.year * 12 + today.month - 1
+  reach = if paused.is_empty() { 3 } else { 6 }
 
   // A later due time takes the place of an earlier one at the same instant.
   var by_instant = Map<Int, Ring>()
-  for month in this_month - 3..=this_month + 3 {
+  for month in this_month - reach..=this_month + reach {
     for date in @dates.in_month(month / 12, month % 12 + 1) {
+      if paused.has(date) { continue }
       for ring in @rings_for(zone, date, jumps) { by_instant[ring.at] = ring }
     }
   }
@@ -82,9 +104,10 @@ fn Setting.series_around(self, zone: Zone, instant: Int) -> List<Ring> {
 }
 
 // Asks from this instant, and from either side of each ring in the four days before and after it.
-fn check_around(zone: Zone, setting: Setting, instant: Int) {
-  alarm = setting.alarm()
-  series = setting.series_around(zone, instant)
+fn check_around(zone: Zone, setting: Setting, instant: Int, holiday: Holiday? = none) {
+  paused = holiday?.dates(instant) else []
+  alarm = paused_on(setting.alarm(), paused)
+  series = setting.series_around(zone, instant, paused)
   near = series.filter(ring => (ring.at - instant).abs() < 4 * 86_400)
   moments = near.flat_map(ring => [ring.at - 1, ring.at]) + [instant - 1, instant]
   for moment in moments {
@@ -101,11 +124,11 @@ fn check_around(zone: Zone, setting: Setting, instant: Int) {
 
 // Tries the setting around each of the year's changes, and also at the times on either side of
 // where the change's gap or repeat begins and ends.
-fn check_changes(zone: Zone, setting: Setting, year: Year) {
+fn check_changes(zone: Zone, setting: Setting, year: Year, holiday: Holiday? = none) {
   for change in zone.transitions(year) {
     edges = [change.before, change.after].map(offset => change.at + offset.seconds_east)
     for clock in edges.flat_map(edge => [edge - 1, edge]) + [setting.time] {
-      check_around(zone, Setting { ..setting, time: clock.floor_mod(86_400) }, change.at)
+      check_around(zone, Setting { ..setting, time: clock.floor_mod(86_400) }, change.at, holiday)
     }
   }
 }
@@ -129,15 +152,17 @@ test "any alarm agrees with the model as the clocks change" (
   check_changes(tzrule.parse(Line { standard, summer }.write()), setting, year)
 }
 
+const awkward_lines: List<Text> = [
+  new_york,
+  "IST-1GMT0,M10.5.0,M3.5.0/1",            // Its start sets the clocks back.
+  "<-10>10<+14>-14,J364/0,J60/0",          // It skips one day, and repeats another.
+  "AAA24:59:59BBB-24:59:59,J1/-1,J31/12",  // The widest change, across the ends of months.
+  "AAA0BBB,J1/2,J1/3:10",                  // Summer is shorter than its shift.
+  "AAA20BBB-20,J100/0,J102/12",            // So is this one, by most of a day.
+]
+
 test "every choice agrees with the model in the most awkward zones" {
-  line = each(
-    new_york,
-    "IST-1GMT0,M10.5.0,M3.5.0/1",            // Its start sets the clocks back.
-    "<-10>10<+14>-14,J364/0,J60/0",          // It skips one day, and repeats another.
-    "AAA24:59:59BBB-24:59:59,J1/-1,J31/12",  // The widest change, across the ends of months.
-    "AAA0BBB,J1/2,J1/3:10",                  // Summer is shorter than its shift.
-    "AAA20BBB-20,J100/0,J102/12",            // So is this one, by most of a day.
-  )
+  line = each(awkward_lines)
   dates = each(Dates.daily, :monthly(31))
   setting = Setting {
     dates,
@@ -150,16 +175,17 @@ test "every choice agrees with the model in the most awkward zones" {
 }
 
 // The calendar repeats every 400 years, so the model can say what happens at the ends of the range.
-fn check_end(zone: Zone, setting: Setting, end: Int) {
+fn check_end(zone: Zone, setting: Setting, end: Int, holiday: Holiday? = none) {
   cycle = 146_097 * 86_400
   cycles = end.floor_div(cycle)
-  series = setting.series_around(zone, end - cycles * cycle).filter_map(ring => Ring {
+  paused = holiday?.dates(end - cycles * cycle) else []
+  series = setting.series_around(zone, end - cycles * cycle, paused).filter_map(ring => Ring {
     at: try Instant.of(ring.at + cycles * cycle),
     due: LocalTime { ..ring.due, year: ring.due.year + 400 * cycles },
     is_moved: ring.is_moved,
   })
 
-  alarm = setting.alarm()
+  alarm = paused_on(setting.alarm(), paused, 400 * cycles)
   inside = end - end.sign() * 4 * 86_400
   for moment in [end, end - end.sign(), inside] {
     expect zone.next_ring(alarm, moment) == series.first_where(ring => ring.at > moment)
@@ -195,4 +221,41 @@ test "the clocks may change at the very ends of the range" {
   }
 
   check_end(zone, setting, end)
+}
+
+test "any paused alarm agrees with the model on any day" (
+  line: Line,
+  setting: Setting,
+  year: Year,
+  day: lines.DayOfYear,
+  holiday: Holiday,
+) {
+  instant = (Date { year, month: 1, day: 1 }.day_number() + day) * 86_400
+  check_around(tzrule.parse(line.write()), setting, instant, holiday)
+}
+
+test "any paused alarm agrees with the model as the clocks change" (
+  standard: Standard,
+  summer: Summer,
+  setting: Setting,
+  year: Year,
+  holiday: Holiday,
+) {
+  check_changes(tzrule.parse(Line { standard, summer }.write()), setting, year, holiday)
+}
+
+test "any paused alarm agrees with the model at the ends of the range" (
+  line: Line,
+  setting: Setting,
+  holiday: Holiday,
+) {
+  check_end(tzrule.parse(line.write()), setting, each(-(1 << 62), 1 << 62), holiday)
+}
+
+test "a pause may begin or end on any date near a change in the most awkward zones" {
+  (if_skipped, if_repeated) = each((IfSkipped.at_jump, IfRepeated.both), (:late, :second))
+  setting = Setting { dates: :daily, time: 9000, if_skipped, if_repeated }
+  first = each(-3..=2)
+  holiday = Holiday { one_end: first, other_end: first + each(0, 2) }
+  check_changes(tzrule.parse(each(awkward_lines)), setting, 2027, holiday)
 }
