@@ -105,10 +105,9 @@ fn Days.without_repeats(self) -> Days {
 // The number of a day. This reaches well past the first and last instants.
 pub type DueDay = Int where -54_000_000_000_000 <= it <= 54_000_000_000_000
 
-// Returns the alarm's pause, if the day with this number is within it.
-pub fn pause_on(alarm: Alarm, day: Int) -> Pause? {
-  pause = try alarm.pause
-  if day_number_of(pause.first) <= day <= day_number_of(pause.last) { pause } else { none }
+// Whether the day with this number is within the pause.
+pub fn covers(pause: Pause, day: Int) -> Bool {
+  day_number_of(pause.first) <= day <= day_number_of(pause.last)
 }
 
 // Returns when the alarm is due on the day with this number, or none if it's paused then or that
@@ -118,8 +117,6 @@ pub fn due_on(alarm: Alarm, day: DueDay) -> LocalTime? {
   claim every local: LocalTime {
     if is_due(alarm, local) and day_number(local) == day { result == local }
   }
-
-  if pause_on(alarm, day) is not none { return none }
 
   time = alarm.hour * 3600 + alarm.minute * 60 + alarm.second
   due = local_time.from_seconds(day * seconds_per_day + time)
@@ -136,7 +133,8 @@ pub fn due_on(alarm: Alarm, day: DueDay) -> LocalTime? {
       day == DateRule.weekday(due.month, week, weekday).day_in(due.year)
   }
 
-  if is_chosen { due } else { none }
+  if not is_chosen { return none }
+  if alarm.pause is some(pause) and covers(pause, day) { none } else { due }
 }
 
 // Whether the alarm is due when a calendar and a clock show this.

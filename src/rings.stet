@@ -48,7 +48,7 @@ pub fn Zone.next_ring(self, alarm: Alarm, after: Instant) -> Ring? {
     }
 
     // A pause may last for billions of years, so it's passed in one step.
-    if alarms.pause_on(alarm, day) is some(pause) { day = day_number_of(pause.last) }
+    if alarm.pause is some(pause) and alarms.covers(pause, day) { day = day_number_of(pause.last) }
     day += 1
   }
 
@@ -85,7 +85,7 @@ pub fn Zone.last_ring(self, alarm: Alarm, until: Instant) -> Ring? {
       if found is not some(latest) or ring.at > latest.at { found = ring }
     }
 
-    if alarms.pause_on(alarm, day) is some(pause) { day = day_number_of(pause.first) }
+    if alarm.pause is some(pause) and alarms.covers(pause, day) { day = day_number_of(pause.first) }
     day -= 1
   }
 
