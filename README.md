@@ -69,6 +69,39 @@ A `Ring` has its instant `at`, the local time that it was `due`, and `is_moved`,
 
 The time to find a ring doesn't depend on the span or the year. `rings` finds each as you ask for it, so any count is safe to pass, though `list()` needs the memory for all that it gives.
 
+### Pausing an alarm
+```stet
+import local/tzrule { Alarm }
+
+fn main() {
+  zone = tzrule.parse("EST5EDT,M3.2.0,M11.1.0")
+  heating = Alarm.of(:weekdays([1, 2, 3, 4, 5]), 6, 45) else {
+    Console.print("There's no such alarm")
+    return
+  }
+
+  away = heating.with_pause((2027, 12, 24), (2028, 1, 3)) else {
+    Console.print("There's no such pause")
+    return
+  }
+
+  if away.pause is some(pause) { Console.print("Paused from {pause.first} to {pause.last}") }
+
+  left = 1_829_562_300  // Thursday 2027-12-23 06:45
+  if zone.next_ring(away, left) is some(ring) { Console.print("Back on at {ring.due}") }
+}
+```
+It prints `Paused from 2027-12-24 to 2028-01-03` and `Back on at 2028-01-04 06:45:00`.
+
+| Call | What it gives |
+|-|-|
+| `alarm.with_pause(first, last)` | A new `Alarm`, with this pause in place of any earlier one. Each date is `(year, month, day)`, in any `Year`, and the two may be the same. It's none if either doesn't exist, or the last is before the first. |
+| `alarm.pause` | Its `Pause`, or none. The `first` and `last` are each a `LocalDate`, with a `year`, `month` and `day`. |
+| `alarm.without_pause()` | A new `Alarm`, with no pause. |
+| `LocalDate.of(year, month, day)` | A `LocalDate`, or none if there's no such date. |
+
+The alarm isn't due from the first date to the last, both included, and those rings aren't made up afterwards. `next_ring`, `last_ring` and `rings` pass over the pause at once, however long it is, and it uses up none of a count. The due date is what counts, so a moved ring from another date may land within the pause. If two dates' rings would be one and only one date is paused, the other still rings, with its own due time.
+
 ## The notation
 It's that of POSIX's `TZ` variable, with RFC 8536's wider transition times:
 
