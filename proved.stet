@@ -145,12 +145,66 @@ pub proof fn only_a_moved_ring_is_off_time(zone: Zone, alarm: Alarm, ring: Ring)
 }
 
 // No zone silences an alarm. Away from the ends of the range, there's a ring within 80 days each
-// way.
+// way, unless the alarm is paused on some of them.
 pub proof fn an_alarm_keeps_ringing(zone: Zone, alarm: Alarm, from: Instant, to: Instant) {
-  require to - from == 80 * 86_400
+  require to - from == 80 * 86_400, zone.is_clear_of_pause(alarm, from, to)
 
   claim zone.next_ring(alarm, from) is some(next) and next.at <= to
   claim zone.last_ring(alarm, to) is some(last) and last.at > from
 
   tzrule.rings_are_never_far_apart(zone, alarm, from, to)
+}
+
+// Whether the time's date is within the pause, as a user would tell from the dates that read back.
+// This checks the package's numbering of days, so it mustn't use that.
+spec fn is_paused(alarm: Alarm, due: LocalTime) -> Bool {
+  pause = alarm.pause else return false
+  date = (due.year, due.month, due.day)
+  (pause.first.year, pause.first.month, pause.first.day) <= date
+    and date <= (pause.last.year, pause.last.month, pause.last.day)
+}
+
+// A pause drops what its own dates call for. It drops nothing else, and makes nothing up.
+pub proof fn a_pause_is_exact(zone: Zone, alarm: Alarm) {
+  claim every ring: Ring {
+    zone.calls_for(alarm, ring)
+      == (zone.calls_for(alarm.without_pause(), ring) and not is_paused(alarm, ring.due))
+  } by {
+    if alarm.pause is some(pause) {
+      local_time.days_are_in_order(pause.first, ring.due)
+      local_time.days_are_in_order(pause.last, ring.due)
+    }
+  }
+}
+
+// The heating never comes on for a date when its owner is away, whichever way a program asks.
+pub proof fn a_paused_date_never_rings(
+  zone: Zone,
+  alarm: Alarm,
+  after: Instant,
+  until: Instant,
+  most: Int,
+) {
+  claim if zone.next_ring(alarm, after) is some(next) { not is_paused(alarm, next.due) }
+  claim if zone.last_ring(alarm, until) is some(last) { not is_paused(alarm, last.due) }
+  claim every ring in rings_are_exact(zone, alarm, after, until, most) {
+    not is_paused(alarm, ring.due)
+  }
+
+  a_pause_is_exact(zone, alarm)
+}
+
+// Nobody comes home to a cold house because of a pause.
+pub proof fn a_pause_takes_no_other_ring(zone: Zone, alarm: Alarm, ring: Ring) {
+  require not is_paused(alarm, ring.due)
+
+  claim if zone.has_ring(alarm.without_pause(), ring) { zone.has_ring(alarm, ring) }
+
+  // The instant still has a ring even if, with no pause, a paused date's would have stood for this
+  // one.
+  claim if zone.calls_for(alarm.without_pause(), ring) {
+    zone.last_ring(alarm, ring.at)?.at == ring.at
+  }
+
+  a_pause_is_exact(zone, alarm)
 }

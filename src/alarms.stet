@@ -56,6 +56,7 @@ pub fn Alarm.of(
   claim if result is some(alarm) {
     (alarm.hour, alarm.minute, alarm.second) == (hour, minute, second)
       and (alarm.if_skipped, alarm.if_repeated) == (if_skipped, if_repeated)
+      and alarm.pause is none
       and every date: LocalTime { includes(alarm.days, date) == includes(days, date) }
   }
 
@@ -76,6 +77,19 @@ pub fn Alarm.of(
 // Returns the alarm with this pause in place of any that it had. Each date is a year, a month and a
 // day. It returns none if either date doesn't exist, or if the last is before the first.
 pub fn Alarm.with_pause(self, first: (Int, Int, Int), last: (Int, Int, Int)) -> Alarm? {
+  spec are_dates = LocalTime.of(first.0, first.1, first.2) is not none
+    and LocalTime.of(last.0, last.1, last.2) is not none
+
+  claim (result is not none) == (are_dates and first <= last)
+  claim if result is some(alarm) {
+    alarm.without_pause() == @without_pause()
+      and alarm.pause is some(kept)
+      and (kept.first.year, kept.first.month, kept.first.day) == first
+      and (kept.last.year, kept.last.month, kept.last.day) == last
+  }
+
+  claim terminates
+
   if last < first { return none }
 
   pause = Pause {
@@ -86,7 +100,12 @@ pub fn Alarm.with_pause(self, first: (Int, Int, Int), last: (Int, Int, Int)) -> 
   Alarm { ..self, pause }
 }
 
-pub fn Alarm.without_pause(self) -> Alarm { Alarm { ..self, pause: none } }
+pub fn Alarm.without_pause(self) -> Alarm {
+  claim result.pause is none and Alarm { ..result, pause: @pause } == self
+  claim terminates
+
+  Alarm { ..self, pause: none }
+}
 
 fn Days.is_valid(self) -> Bool {
   match self {
@@ -139,6 +158,15 @@ pub fn due_on(alarm: Alarm, day: DueDay) -> LocalTime? {
 
 // Whether the alarm is due when a calendar and a clock show this.
 pub spec fn is_due(alarm: Alarm, local: LocalTime) -> Bool {
+  is_set_for(alarm, local)
+    and if alarm.pause is some(pause) {
+      day_number(local) < day_number_of(pause.first)
+        or day_number(local) > day_number_of(pause.last)
+    }
+}
+
+// Whether the alarm would be due then, if it had no pause.
+spec fn is_set_for(alarm: Alarm, local: LocalTime) -> Bool {
   (local.hour, local.minute, local.second) == (alarm.hour, alarm.minute, alarm.second)
     and includes(alarm.days, local)
 }
@@ -154,9 +182,9 @@ spec fn includes(days: Days, date: LocalTime) -> Bool {
   }
 }
 
-// Returns a time at which the alarm is due in this month.
+// Returns a time that the alarm is set for in this month.
 spec fn due_in(alarm: Alarm, year: Year, month: Month) -> LocalTime {
-  claim is_due(alarm, result)
+  claim is_set_for(alarm, result)
 
   first = calendar.first_of_month(year, month)
   day = match alarm.days {
@@ -169,9 +197,9 @@ spec fn due_in(alarm: Alarm, year: Year, month: Month) -> LocalTime {
   LocalTime { year, month, day, hour: alarm.hour, minute: alarm.minute, second: alarm.second }
 }
 
-// Returns a time at which the alarm is due in the five weeks from this day.
+// Returns a time that the alarm is set for in the five weeks from this day.
 pub spec fn due_soon(alarm: Alarm, day: DueDay) -> LocalTime {
-  claim is_due(alarm, result) and day <= day_number(result) < day + 35
+  claim is_set_for(alarm, result) and day <= day_number(result) < day + 35
 
   year = calendar.year_of(day)
   month = calendar.month_of(year, day)

@@ -73,6 +73,9 @@ pub data LocalDate { year: Year, month: Month, day: Day } where day <= days_in_m
 
 // Returns none if there's no such date.
 pub fn LocalDate.of(year: Int, month: Int, day: Int) -> LocalDate? {
+  claim (result is none) == (LocalTime.of(year, month, day) is none)
+  claim if result is some(date) { (date.year, date.month, date.day) == (year, month, day) }
+
   midnight = try LocalTime.of(year, month, day)
   LocalDate { year: midnight.year, month: midnight.month, day: midnight.day }
 }
@@ -149,6 +152,19 @@ pub proof fn seconds_identify(a: LocalTime, b: LocalTime) {
 
   earlier_month_comes_first(a, b)
   earlier_month_comes_first(b, a)
+}
+
+// Days are numbered in the order of their years, months and days.
+pub proof fn days_are_in_order(date: LocalDate, local: LocalTime) {
+  spec one = (date.year, date.month, date.day)
+  spec other = (local.year, local.month, local.day)
+
+  claim (one <= other) == (day_number_of(date) <= day_number(local))
+  claim (other <= one) == (day_number(local) <= day_number_of(date))
+
+  spec midnight = LocalTime { year: date.year, month: date.month, day: date.day }
+  earlier_month_comes_first(midnight, local)
+  earlier_month_comes_first(local, midnight)
 }
 
 proof fn earlier_month_comes_first(a: LocalTime, b: LocalTime) {

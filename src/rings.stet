@@ -41,7 +41,7 @@ pub fn Zone.next_ring(self, alarm: Alarm, after: Instant) -> Ring? {
       }
     }
 
-    decreases 54_000_000_000_000 - day
+    decreases 55_000_000_000_000 - day
 
     if @rings_due_on(alarm, day).first_where(ring => ring.at > after) is some(ring) {
       if ring.at <= (found?.at else last_instant) { found = ring }
@@ -79,7 +79,7 @@ pub fn Zone.last_ring(self, alarm: Alarm, until: Instant) -> Ring? {
       }
     }
 
-    decreases 54_000_000_000_000 + day
+    decreases 55_000_000_000_000 + day
 
     if @rings_due_on(alarm, day).last_where(ring => ring.at <= until) is some(ring) {
       if found is not some(latest) or ring.at > latest.at { found = ring }
@@ -214,9 +214,18 @@ proof fn one_jump_skips_a_time(zone: Zone, a: Int, b: Int, clock: Int) {
   }
 }
 
-// Any 80 days have a ring, whatever the clocks skip, so a search never has far to go.
+// Whether any pause ends before the date that the clocks show at `from`, or begins after that at
+// `to`.
+internal spec fn Zone.is_clear_of_pause(self, alarm: Alarm, from: Instant, to: Instant) -> Bool {
+  pause = alarm.pause else return true
+  day_number_of(pause.last) < day_of(@clock_at(from))
+    or day_number_of(pause.first) > day_of(@clock_at(to))
+}
+
+// Any 80 days outside the pause have a ring, whatever the clocks skip, so a search never has far to
+// go.
 internal proof fn rings_are_never_far_apart(zone: Zone, alarm: Alarm, from: Instant, to: Instant) {
-  require to - from >= 80 * 86_400
+  require to - from >= 80 * 86_400, zone.is_clear_of_pause(alarm, from, to)
 
   claim any ring: Ring { zone.calls_for(alarm, ring) and from < ring.at <= to }
 
