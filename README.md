@@ -119,7 +119,7 @@ A number may be padded with zeros to two digits, or three for a day of the year 
 The first date starts summer time, and the second ends it. If the end comes first in the year, summer lasts until the next year's end. Summers that meet, as in `EST5EDT,0/0,J365/25`, give summer time all year. A summer name with no dates, such as a bare `EST5EDT`, is refused.
 
 ## What's proved
-These hold for every line, zone, instant, year, local time, alarm and count:
+These hold for every line, zone, instant, year, local time, alarm, pause and count:
 - `parse` accepts every line in the notation, and refuses every other with its first problem and that problem's position.
 - The zone has the line's names, dates and times. Offsets count westward. Summer is an hour ahead and changes at 02:00, unless the line says otherwise.
 - The summer offset applies exactly from when the standard clock shows some year's start until the summer clock shows that year's end, or the next year's if the end came first.
@@ -133,8 +133,11 @@ These hold for every line, zone, instant, year, local time, alarm and count:
 - An alarm's rings in a zone are one series, just as "Alarms" describes them. `next_ring` and `last_ring` give the nearest one, or none only if there's none. A loop over `rings` gets the earliest of its span, once each and in order, and stops early only at its count.
 - A device that sleeps until the next ring finds it as the last ring when it wakes. Waking early changes neither the next ring nor the last.
 - The clocks show a ring's due time exactly when it isn't marked as moved, and it's marked exactly when that time is a gap.
-- No zone silences an alarm: any 80 days within the range of instants have a ring.
-- No call panics, whatever the line says. `parse`, `Alarm.of`, a zone's calls and each step of `rings` always end. A ring's instant is always a valid `Instant`. Up to the year ±146 billion, an instant from `resolve` or `transitions` is always a valid `Instant`.
+- `with_pause` accepts just the pauses whose dates exist and are in order, and they read back as they were given. It and `without_pause` change nothing but the pause, and a new alarm has none.
+- An alarm never rings for a date within its pause, whichever way you ask.
+- A pause takes no ring away from any other date, and makes none up.
+- No zone silences an alarm: any 80 days within the range of instants, and outside its pause, have a ring.
+- No call panics, whatever the line says. `parse`, `Alarm.of`, `with_pause`, `without_pause`, a zone's calls and each step of `rings` always end. A ring's instant is always a valid `Instant`. Up to the year ±146 billion, an instant from `resolve` or `transitions` is always a valid `Instant`.
 
 ## Where the proofs stop
 - "The notation" means src/notation.stet, a specification that the parser is proved to agree with. That it matches the table above is only tested.
@@ -144,7 +147,7 @@ These hold for every line, zone, instant, year, local time, alarm and count:
 ## What's only tested
 - That the specification is the right one. Generated lines, with and without summer time and in any names and spelling, are compared with a slow model. Lines with typos and with numbers out of range are compared with a separately written judge. A wrong part in a generated line has to be reported with its problem and position.
 - That other software agrees. All 32 lines with summer time in the IANA database are compared with the C library's transitions for 2027 and 2028, and so are 8 lines with days of the year, seconds and the widest times. The calendar is compared with std's for the years 0 to 9999.
-- That the proofs describe the right series of rings. Generated alarms in generated zones are compared with a slow model, on any day, around each change of the clocks and at the ends of the range.
+- That the proofs describe the right series of rings. Generated alarms, with and without a pause, in generated zones are compared with a slow model, on any day, around each change of the clocks and at the ends of the range.
 - `Alarm.of`'s defaults, and that alarms with the same weekdays are equal in whatever order they're given.
-- That `rings` answers at once on the widest span. There's no proof of how long a call takes.
-- How a `LocalTime` and a `ParseError` print.
+- That `rings` answers at once on the widest span, and that the longest pause is passed over at once. There's no proof of how long a call takes.
+- How a `LocalTime`, a `LocalDate` and a `ParseError` print.
