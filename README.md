@@ -119,35 +119,44 @@ A number may be padded with zeros to two digits, or three for a day of the year 
 The first date starts summer time, and the second ends it. If the end comes first in the year, summer lasts until the next year's end. Summers that meet, as in `EST5EDT,0/0,J365/25`, give summer time all year. A summer name with no dates, such as a bare `EST5EDT`, is refused.
 
 ## What's proved
-These hold for every line, zone, instant, year, local time, alarm, pause and count:
+These hold for every line, zone, instant, year, local time, alarm, pause and count.
+
+Lines:
 - `parse` accepts every line in the notation, and refuses every other with its first problem and that problem's position.
-- The zone has the line's names, dates and times. Offsets count westward. Summer is an hour ahead and changes at 02:00, unless the line says otherwise.
-- The summer offset applies exactly from when the standard clock shows some year's start until the summer clock shows that year's end, or the next year's if the end came first.
-- The clocks go to summer time only at a start, and leave it only at an end. It's standard time from each year's end to the next year's start, or to that year's own start if the end came first.
-- Each form of date picks the day that the table above describes.
+- The zone has the line's names, offsets, dates and times. Offsets count westward. Summer is an hour ahead and changes at 02:00, unless the line says otherwise.
+- `Mm.w.d`, `Jn` and a plain `n` each pick the day that "The notation" describes.
+
+Zones and local times:
+- It's summer time from each year's start date to its end date, and at no other time. If the end comes first in the year, summer lasts until the next year's end. A start's time is read on the standard clock, and an end's on the summer clock.
+- The clocks go to summer time only at a start, and leave it only at an end. It's standard time from the end of one summer to the start of the next.
 - Converting an instant to local time and back includes the original second.
-- `resolve` gives every instant at which the clocks show a time, earliest first, and no other. If there's none, it gives a real transition that takes the clocks past that time.
-- `transitions` lists every change of offset in the year in UTC, once each and in order, and nothing else.
-- Leap years, the lengths of the months and the weekdays are Gregorian, and local times count up a second at a time from 1970. `LocalTime.of` accepts just the dates and times that exist, in any `Year`.
-- `Alarm.of` accepts just the alarms that exist, and keeps the days, time and choices that it's given.
-- An alarm's rings in a zone are one series, just as "Alarms" describes them. `next_ring` and `last_ring` give the nearest one, or none only if there's none. A loop over `rings` gets the earliest of its span, once each and in order, and stops early only at its count.
-- A device that sleeps until the next ring finds it as the last ring when it wakes. Waking early changes neither the next ring nor the last.
-- The clocks show a ring's due time exactly when it isn't marked as moved, and it's marked exactly when that time is a gap.
+- `resolve` gives every instant at which the clocks show a time, earliest first, and no other. If there's none, it gives the transition that takes the clocks past that time.
+- `transitions` lists every change of offset or name in the year in UTC, once each and in order, and nothing else.
+- Leap years, the lengths of the months and the weekdays are Gregorian, and local times count up a second at a time from 1970. `LocalTime.of` and `LocalDate.of` accept just the dates and times that exist, in any `Year`.
+
+Alarms and pauses:
+- `Alarm.of` refuses an alarm exactly when it has no weekdays or a number out of range. Otherwise it keeps the days, time and choices that it's given.
+- An alarm's rings in a zone are one fixed series, which follows its days, time and choices as "Alarms" describes. `next_ring` and `last_ring` give the nearest ring each way, and give none only if there isn't one. A loop over `rings` gets its span's rings from the earliest on, once each and in order, and stops early only at its count.
+- If a device sleeps until `next_ring`, then `last_ring` gives that same ring as it wakes. If it wakes early, both give what they did when it went to sleep.
+- A ring is marked as moved exactly when the clocks skip its due time. At any other ring, they show its due time.
 - `with_pause` accepts just the pauses whose dates exist and are in order, and they read back as they were given. It and `without_pause` change nothing but the pause, and a new alarm has none.
-- An alarm never rings for a date within its pause, whichever way you ask.
-- A pause takes no ring away from any other date, and makes none up.
-- No zone silences an alarm: any 80 days within the range of instants, and outside its pause, have a ring.
-- No call panics, whatever the line says. `parse`, `Alarm.of`, `with_pause`, `without_pause`, a zone's calls and each step of `rings` always end. A ring's instant is always a valid `Instant`. Up to the year ±146 billion, an instant from `resolve` or `transitions` is always a valid `Instant`.
+- No ring is due on a paused date, whichever way you ask. A moved ring that was due on another date can still land within the pause.
+- A pause takes no ring away from any other date, and never makes an alarm ring at a new instant.
+- No zone silences an alarm. It rings in any 80 days in a row, if they're all outside its pause and within the range of instants.
+
+Crashes and hangs:
+- Nothing panics inside the package, whatever the line says. `parse`, `Alarm.of`, `with_pause`, `without_pause`, a zone's calls and each step of `rings` always end.
+- A ring's instant is always a valid `Instant`. So is one from `resolve` or `transitions`, up to the year ±146 billion.
 
 ## Where the proofs stop
-- "The notation" means src/notation.stet, a specification that the parser is proved to agree with. That it matches the table above is only tested.
-- That an argument is within its type's range is checked at run time, in your code, unless the compiler can prove it there.
+- The parser is proved to agree with a specification of the notation, src/notation.stet. That this matches the table in "The notation" is only tested.
+- Your own code can still panic, if it passes an `Instant` or a `Year` that's out of range, or builds a `LocalTime { … }` that doesn't exist, such as 30 February. Check numbers from outside with `Instant.of`, `Year.of` or `LocalTime.of`.
 - The proofs assume the claims of Stet's `std` and `scan`.
 
 ## What's only tested
 - That the specification is the right one. Generated lines, with and without summer time and in any names and spelling, are compared with a slow model. Lines with typos and with numbers out of range are compared with a separately written judge. A wrong part in a generated line has to be reported with its problem and position.
-- That other software agrees. All 32 lines with summer time in the IANA database are compared with the C library's transitions for 2027 and 2028, and so are 8 lines with days of the year, seconds and the widest times. The calendar is compared with std's for the years 0 to 9999.
+- That other software agrees. All 32 lines with summer time in the IANA database are compared with the C library's transitions for 2027 and 2028, and so are 8 lines with days of the year, seconds and the widest times. The calendar is compared with std's for the years 0 to 9999. glibc can differ on a line whose change falls outside its own year in UTC, or whose start and end swap places from one year to the next.
 - That the proofs describe the right series of rings. Generated alarms, with and without a pause, in generated zones are compared with a slow model, on any day, around each change of the clocks and at the ends of the range.
-- `Alarm.of`'s defaults, and that alarms with the same weekdays are equal in whatever order they're given.
+- The defaults of `Alarm.of` and `LocalTime.of`, and that alarms with the same weekdays are equal in whatever order they're given.
 - That `rings` answers at once on the widest span, and that the longest pause is passed over at once. There's no proof of how long a call takes.
 - How a `LocalTime`, a `LocalDate` and a `ParseError` print.
