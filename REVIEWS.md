@@ -42,3 +42,56 @@ These are named in README.md or NOTES.md, and work as described there, but could
 The owner has already settled three other gaps, and they're as NOTES.md says. A bare `EST5EDT` is
 refused, `EST5EDT,J365/48,J1/0` has no summer, and an answer from `resolve` in the year 150 billion
 panics in a caller that passes it back unchecked.
+
+## 2027-01-07: a second look, where the first didn't, at 3ee3096
+**No bug found.**
+
+### What was tried
+Everything was called from separate projects that added the package.
+- All 95 lines of the IANA database, of which 63 have no summer time, agreed with Python's `zoneinfo`
+  in 2096, 2100, 2400 and 9997, on names, offsets, weekdays, transitions and round trips.
+- In those zones, 31,000 paused alarms gave 1.2 million rings, and all matched rings worked out from
+  `zoneinfo`. They had every kind of days and every choice, and times at the edges of each change.
+  Walking each year backward with `last_ring` gave the same rings.
+- The plain, `--dev` and `--js` builds gave the same answers to all of that, and around ±2^31, 2^32,
+  ±2^53 and both ends of the range.
+- `rings` kept to its series when it was copied midway, asked again after its end, paged by 1 to 8,
+  made from temporary values or used by 32 tasks. So did its `count`, `first`, `last`, `get` and `has`.
+  Replacing the zone or the alarm inside a loop over it doesn't compile.
+- 1.5 million lines, with every run of up to four of 22 tokens in each of six places, were accepted
+  just when a regular expression written from README.md's table matched.
+- Text that resembles a line was refused: `TZ=EST5`, `:EST5`, `UTC`, `IST-5.5`, weekday 7, and a line
+  in quotes, with a comment or given twice.
+
+### For the owner to decide
+None of these is a wrong answer or a crash, but each could get in a user's way.
+1. **A program that says `must not panic` can't be released if it calls `resolve` or asks for rings.**
+   `stet release` refuses this one, saying that "`resolve` may panic" at tzrule.stet:187 and one other
+   place:
+   ```stet
+   must not panic
+
+   import local/tzrule { LocalTime }
+
+   fn main() {
+     zone = tzrule.parse("EST5EDT,M3.2.0,M11.1.0")
+     local = LocalTime.of(2027, 11, 7, 1, 30) else return
+     Console.print("{zone.resolve(local).instants()}")
+   }
+   ```
+   It refuses `next_ring`, `last_ring` and `rings` too, but not `offset_at`, `to_local`, `transitions`
+   or making and pausing an alarm. That would surprise someone who read "Nothing panics inside the
+   package". I saw no panic, and the package's own release proves every guard, so it may be a limit of
+   the toolchain. With `must only panic explicitly`, or with no such line, the program is released.
+2. **`/130`, typed for 1:30, is silently read as 130 hours.** `GMT0BST,M3.5.0/130,M10.5.0/2` starts
+   summer at 1806660000, on 2 April 2027 and not 28 March. `/030` is 30 hours. The notation allows
+   both, and glibc reads `/130` the same way. But README.md's refusal of `/0100` may suggest that this
+   slip is always caught.
+3. **A device has to save an alarm field by field.** A caller's record can't be `Json` if it holds an
+   `Alarm`, a `Pause` or a `LocalTime`, or `Bytes` if it holds an `Alarm`. Rebuilding one with
+   `Alarm.of` and then `with_pause` gives an equal alarm. README.md doesn't show that, and a program
+   that forgets the second call loses the pause at a restart.
+4. **Editing a `LocalTime` can panic in the caller,** as `time.day += 1` or `time.month += 1` does on
+   31 January. README.md warns only of building one.
+5. **A form feed, a vertical tab or a no-break space around a line is refused.** NOTES.md says that
+   whitespace there is ignored, which holds for spaces, tabs, CR and LF.
