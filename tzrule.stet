@@ -177,7 +177,10 @@ pub fn Zone.resolve(self, local: LocalTime) -> Resolution {
 
 // Finds the second at which the clocks pass a time that they never show, by bisection.
 fn Zone.jump_over(self, clock: Int, from: WideInstant, to: WideInstant) -> Transition {
-  proved require from < to < from + 52 * 3600  // No two offsets are further apart than this.
+  // No two offsets are further apart than this. The guards below need it as a plain `require`, or a
+  // user's `must not panic` rejects them.
+  require from < to < from + 52 * 3600
+
   proved require @clock_at(from) < clock < @clock_at(to)
   proved require every instant in from..=to { @clock_at(instant) != clock }
 
