@@ -41,6 +41,8 @@ None.
     last date is before its first, is refused without a crash.
 15. An alarm has at most one pause, so a new one replaces the old. Pausing gives a new alarm and
     changes nothing else: with the pause taken off, it equals the alarm that was never paused.
+16. No call keeps a separate program that says `must not panic` from being released, so long as it
+    checks its own numbers. It needn't give the package any special trust.
 
 ## Other rules
 - Whitespace around a line, such as a final newline, is ignored. Whitespace inside it is refused.

@@ -1,7 +1,7 @@
 # tzrule
 A Stet package that reads a one-line time zone rule, such as `EST5EDT,M3.2.0,M11.1.0`, and gives its offsets and transitions for any year, and the instants at which a recurring alarm rings. It needs no zone database, and doesn't read the clock, files or the environment.
 
-Add it to a project with `stet add DIR local/tzrule`, where DIR is this folder.
+Add it to a project with `stet add DIR local/tzrule`, where DIR is this folder. A program that begins with `must not panic` can make any of its calls, so long as it checks its own numbers.
 
 ```stet
 import local/tzrule { LocalTime }
@@ -157,6 +157,7 @@ Crashes and hangs:
 - That the specification is the right one. Generated lines, with and without summer time and in any names and spelling, are compared with a slow model. Lines with typos and with numbers out of range are compared with a separately written judge. A wrong part in a generated line has to be reported with its problem and position.
 - That other software agrees. All 32 lines with summer time in the IANA database are compared with the C library's transitions for 2027 and 2028, and so are 8 lines with days of the year, seconds and the widest times. The calendar is compared with std's for the years 0 to 9999. glibc can differ on a line whose change falls outside its own year in UTC, or whose start and end swap places from one year to the next.
 - That the proofs describe the right series of rings. Generated alarms, with and without a pause, in generated zones are compared with a slow model, on any day, around each change of the clocks and at the ends of the range.
+- That a program which says `must not panic` can be released. test/every_call.sh adds the package to a new project, and releases one that makes every call on values from outside. `stet test --scripts` runs it.
 - The defaults of `Alarm.of` and `LocalTime.of`, and that alarms with the same weekdays are equal in whatever order they're given.
 - That `rings` answers at once on the widest span, and that the longest pause is passed over at once. There's no proof of how long a call takes.
 - How a `LocalTime`, a `LocalDate` and a `ParseError` print.

@@ -112,6 +112,8 @@ pub type Rings {
 
 pub Rings is Iterator {
   fn next(edit self) -> Ring? {
+    // A user's `must not panic` needs this, to show that `count()` can't overflow.
+    claim if result is not none { 0 <= @most < old @most }
     claim terminates
 
     if @most < 1 { return none }
