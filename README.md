@@ -12,7 +12,12 @@ fn main() {
   now = Clock.now().seconds()
   Console.print("It's {zone.to_local(now)} {zone.offset_at(now).name}")
 
-  match zone.resolve(LocalTime { year: 2027, month: 11, day: 7, hour: 1, minute: 30 }) {
+  local = LocalTime.of(2027, 11, 7, 1, 30) else {
+    Console.print("There's no such date or time")
+    return
+  }
+
+  match zone.resolve(local) {
     :unique(instant) => Console.print("once, at {instant}")
     :repeated(earlier, later) => Console.print("twice, at {earlier} and {later}")
     :gap(jump) => Console.print("never, since the clocks jumped at {jump.at}")
@@ -32,6 +37,30 @@ Its second line of output is `twice, at 1825565400 and 1825569000`. demo/main.st
 | `local.weekday()` | Its day of the week, from 0 for Sunday to 6 for Saturday. |
 
 An instant is a count of seconds since 1970 in UTC, without leap seconds. The calendar is always Gregorian, and the line's rule applies to every year, so it knows nothing of a place's history. To fit in 64 bits, an `Instant` is within ±2^62 (about 146 billion years), and a `Year` is within ±150 billion. Passing a number outside these panics in your code, so check one from outside with `Instant.of(n)`, `Year.of(n)` or `LocalTime.of`. Past the year ±146 billion, check an instant from `resolve` or `transitions` too, since it may be outside that range.
+
+### Changing a local time
+Building a `LocalTime { … }` from its fields panics in your code if there's no such date or time. Changing a field can panic in the same way, as `local.month += 1` does on 31 January. So make a new one with `LocalTime.of`, and handle the none. The same goes for a `LocalDate`, with `LocalDate.of`.
+
+```stet
+import local/tzrule { LocalTime }
+
+fn a_month_later(local: LocalTime) -> LocalTime? {
+  (year, month) = if local.month < 12 { (local.year, local.month + 1) } else { (local.year + 1, 1) }
+  LocalTime.of(year, month, local.day, local.hour, local.minute, local.second)
+}
+
+fn main() {
+  for month in [1, 12] {
+    local = LocalTime.of(2027, month, 31, 6, 45) else continue
+    if a_month_later(local) is some(later) {
+      Console.print("Put off until {later}")
+    } else {
+      Console.print("The next month has no day {local.day}")
+    }
+  }
+}
+```
+It prints `The next month has no day 31` and `Put off until 2028-01-31 06:45:00`.
 
 ## Alarms
 ```stet
@@ -150,7 +179,7 @@ Crashes and hangs:
 
 ## Where the proofs stop
 - The parser is proved to agree with a specification of the notation, src/notation.stet. That this matches the table in "The notation" is only tested.
-- Your own code can still panic, if it passes an `Instant` or a `Year` that's out of range, or builds a `LocalTime { … }` that doesn't exist, such as 30 February. Check numbers from outside with `Instant.of`, `Year.of` or `LocalTime.of`.
+- Your own code can still panic, if it passes an `Instant` or a `Year` that's out of range, or makes a `LocalTime` or a `LocalDate` that doesn't exist, such as 30 February, by building one from its fields or by changing a field. Check your numbers with `Instant.of`, `Year.of`, `LocalTime.of` or `LocalDate.of`.
 - The proofs assume the claims of Stet's `std` and `scan`.
 
 ## What's only tested
