@@ -39,3 +39,32 @@ sed -E 's/11, (day: )?7,/2, \1Env.get("DAY")?.to_int() else 7,/' "$scratch/1.ste
 if grep -E 'Local(Time|Date) \{' "$scratch"/*.stet; then
   fail "an example builds a date from its fields, without checking them"
 fi
+
+# Someone copies the example that saves an alarm, and uses it for any other. A release runs this
+# test.
+saving=$(grep -l '^fn restore(' "$scratch"/*.stet) || fail "no example restores an alarm"
+cat > src/main.tests <<'END'
+import local/tzrule { Day, Hour, LocalDate, MinuteOrSecond, Weekday }
+
+type Week = Int where 1 <= it <= 5
+
+data Choices { weekday: Weekday, more_weekdays: List<Weekday>, day: Day, week: Week }
+data Time { hour: Hour, minute: MinuteOrSecond, second: MinuteOrSecond }
+
+test "any alarm is restored" (choices: Choices, time: Time, one: LocalDate, other: LocalDate) {
+  days = each(
+    Days.weekdays(choices.more_weekdays.map(weekday => Int(weekday)) + [Int(choices.weekday)]),
+    :day_of_month(choices.day),
+    :weekday_of_month(choices.week, choices.weekday),
+  )
+  alarm =
+    Alarm.of(days, time.hour, time.minute, time.second, each(IfSkipped.all), each(IfRepeated.all))
+      else panic("a valid alarm was refused")
+  expect restore(save(alarm)) == alarm
+
+  dates = [one, other].map(date => (Int(date.year), Int(date.month), Int(date.day))).sorted()
+  away = alarm.with_pause(dates[0], dates[1]) else panic("a valid pause was refused")
+  expect restore(save(away)) == away
+}
+END
+run_example < "$saving"
