@@ -131,6 +131,63 @@ It prints `Paused from 2027-12-24 to 2028-01-03` and `Back on at 2028-01-04 06:4
 
 The alarm isn't due from the first date to the last, both included, and those rings aren't made up afterwards. `next_ring`, `last_ring` and `rings` pass over the pause at once, however long it is, and it uses up none of a count. The due date is what counts, so a moved ring from another date may land within the pause. If two dates' rings would be one and only one date is paused, the other still rings, with its own due time.
 
+### Saving an alarm
+Every part of an alarm can be read back: its `days`, `hour`, `minute`, `second`, `if_skipped`, `if_repeated` and `pause`. Weekdays come back in order, once each. The package has no saved format, so keep those as plain values of your own. To make an equal alarm, pass the first six to `Alarm.of`, and **then call `with_pause`** if it had a pause, since a new alarm has none.
+
+```stet
+import local/tzrule { Alarm, Days, IfRepeated, IfSkipped, LocalDate }
+
+type Date = (Int, Int, Int)
+
+data Saved {
+  days: (Text, List<Int>),
+  time: (Int, Int, Int),
+  if_skipped: Text,
+  if_repeated: Text,
+  pause: (Date, Date)?,
+}
+
+fn save(alarm: Alarm) -> Saved {
+  Saved {
+    days: match alarm.days {
+      :weekdays(weekdays) => ("weekdays", weekdays)
+      :day_of_month(day) => ("day_of_month", [day])
+      :weekday_of_month(week, weekday) => ("weekday_of_month", [week, weekday])
+    },
+    time: (alarm.hour, alarm.minute, alarm.second),
+    if_skipped: alarm.if_skipped.name,
+    if_repeated: alarm.if_repeated.name,
+    pause: alarm.pause.map(pause => (save_date(pause.first), save_date(pause.last))),
+  }
+}
+
+fn save_date(date: LocalDate) -> Date { (date.year, date.month, date.day) }
+
+// Returns none if the values aren't those of any alarm.
+fn restore(saved: Saved) -> Alarm? {
+  days: Days = match saved.days {
+    ("weekdays", weekdays) => :weekdays(weekdays)
+    ("day_of_month", [day]) => :day_of_month(day)
+    ("weekday_of_month", [week, weekday]) => :weekday_of_month(week, weekday)
+    else => return none
+  }
+
+  (hour, minute, second) = saved.time
+  if_skipped = try IfSkipped.from_name(saved.if_skipped)
+  if_repeated = try IfRepeated.from_name(saved.if_repeated)
+  alarm = try Alarm.of(days, hour, minute, second, if_skipped, if_repeated)
+  if saved.pause is some((first, last)) { alarm.with_pause(first, last) } else { alarm }
+}
+
+fn main() {
+  nightly = Alarm.of(:weekdays([0, 1, 2, 3, 4, 5, 6]), 2, 30, 15, :late, :both) else return
+  away = nightly.with_pause((2027, 12, 24), (2028, 1, 3)) else return
+  Console.print("Equal with a pause: {restore(save(away)) == away}")
+  Console.print("Equal without: {restore(save(nightly)) == nightly}")
+}
+```
+It prints `Equal with a pause: true` and `Equal without: true`.
+
 ## The notation
 It's that of POSIX's `TZ` variable, with RFC 8536's wider transition times:
 
@@ -187,6 +244,7 @@ Crashes and hangs:
 - That other software agrees. All 32 lines with summer time in the IANA database are compared with the C library's transitions for 2027 and 2028, and so are 8 lines with days of the year, seconds and the widest times. The calendar is compared with std's for the years 0 to 9999. glibc can differ on a line whose change falls outside its own year in UTC, or whose start and end swap places from one year to the next.
 - That the proofs describe the right series of rings. Generated alarms, with and without a pause, in generated zones are compared with a slow model, on any day, around each change of the clocks and at the ends of the range.
 - That a program which says `must not panic` can be released. test/every_call.sh adds the package to a new project, and releases one that makes every call on values from outside. `stet test --scripts` runs it.
+- That each example here is released under `must not panic` and runs as shown, and that "Saving an alarm" gives back an equal alarm, for generated alarms and pauses.
 - The defaults of `Alarm.of` and `LocalTime.of`, and that alarms with the same weekdays are equal in whatever order they're given.
 - That `rings` answers at once on the widest span, and that the longest pause is passed over at once. There's no proof of how long a call takes.
 - How a `LocalTime`, a `LocalDate` and a `ParseError` print.

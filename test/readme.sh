@@ -44,7 +44,7 @@ fi
 # test.
 saving=$(grep -l '^fn restore(' "$scratch"/*.stet) || fail "no example restores an alarm"
 cat > src/main.tests <<'END'
-import local/tzrule { Day, Hour, LocalDate, MinuteOrSecond, Weekday }
+import local/tzrule { Day, Hour, MinuteOrSecond, Weekday }
 
 type Week = Int where 1 <= it <= 5
 
