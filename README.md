@@ -202,6 +202,8 @@ It's that of POSIX's `TZ` variable, with RFC 8536's wider transition times:
 
 A number may be padded with zeros to two digits, or three for a day of the year or a time's hour. That's stricter than C libraries are: `-0530`, `/0100` and `EST005` are refused, and not read as hours.
 
+That doesn't catch every missing colon. A time with no colon is a number of hours, and any up to 167 is allowed. So `/130` is 130 hours, which is over five days, and `/030` is 30 hours. For hours and minutes, write `/1:30` and `/0:30`.
+
 The first date starts summer time, and the second ends it. If the end comes first in the year, summer lasts until the next year's end. Summers that meet, as in `EST5EDT,0/0,J365/25`, give summer time all year. A summer name with no dates, such as a bare `EST5EDT`, is refused.
 
 ## What's proved

@@ -1,4 +1,4 @@
-import tzrule { Offset, Transition, Year }
+import tzrule { Offset, ParseError, Transition, Year }
 import ./helpers { at, new_york, sydney }
 
 // Lists each transition's time in UTC, and the name that it changes to.
@@ -19,6 +19,17 @@ test "a transition has the offsets on both sides of it" {
 
 test "in the south, summer ends before it starts" {
   expect listed(sydney, 2027) == "2027-04-03 16:00:00 AEST, 2027-10-02 16:00:00 AEDT"
+}
+
+fn start_of_summer(time: Str) -> Int {
+  tzrule.parse("GMT0BST,M3.5.0/{time},M10.5.0/2").transitions(2027)[0].at
+}
+
+test "a time with no colon is a number of hours" {
+  expect start_of_summer("130") == 1_806_660_000
+  expect start_of_summer("030") == 1_806_300_000
+  expect start_of_summer("1:30") == 1_806_197_400
+  expect start_of_summer("0100") fails ParseError { problem: :bad_time, position: 15 }
 }
 
 test "a year may be far in the past or the future" {
