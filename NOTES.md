@@ -45,7 +45,8 @@ None.
     checks its own numbers. It needn't give the package any special trust.
 
 ## Other rules
-- Whitespace around a line, such as a final newline, is ignored. Whitespace inside it is refused.
+- Only spaces, tabs, carriage returns and line feeds are ignored around a line. Any other whitespace
+  there is refused, and so is any inside it.
 - `is_summer` means the line's second name, even if that's behind the first, as in Ireland's line.
 - If both names have the same offset, each change of name is a transition, but nothing is skipped
   or repeated.

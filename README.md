@@ -200,6 +200,8 @@ It's that of POSIX's `TZ` variable, with RFC 8536's wider transition times:
 | date | `Mm.w.d` is weekday d (0 is Sunday) in week w of month m, where week 5 is the last. `Jn` is day 1 to 365, never counting 29 February. A plain `n` is day 0 to 365, counting it. |
 | time | As an offset is written, up to 167:59:59 either way, on the clock as it was before the change. It's 02:00 unless it's given. |
 
+Only spaces, tabs, carriage returns and line feeds are ignored around a line. Any other whitespace there, such as a form feed, a vertical tab or a no-break space, is refused, and so is any inside it.
+
 A number may be padded with zeros to two digits, or three for a day of the year or a time's hour. That's stricter than C libraries are: `-0530`, `/0100` and `EST005` are refused, and not read as hours.
 
 That doesn't catch every missing colon. A time with no colon is a number of hours, and any up to 167 is allowed. So `/130` is 130 hours, which is over five days, and `/030` is 30 hours. For hours and minutes, write `/1:30` and `/0:30`.

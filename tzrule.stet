@@ -75,7 +75,8 @@ pub type Zone { standard: Offset, summer: Summer? } where not standard.is_summer
 
 pub Zone is Equal
 
-// Reads a line such as "JST-9" or "EST5EDT,M3.2.0,M11.1.0". Whitespace around it is ignored.
+// Reads a line such as "JST-9" or "EST5EDT,M3.2.0,M11.1.0". Only spaces, tabs, carriage returns and
+// line feeds are ignored around it.
 pub fn parse(line: Str) -> Zone fails ParseError {
   // Every line in the notation is accepted, and means what it says.
   claim if notation.line(line) returns written { succeeds and result.means(written) }

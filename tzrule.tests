@@ -107,6 +107,14 @@ test "nothing may follow the line" {
   expect refusal("EST5\nCST6") == (:extra_text, 5)
 }
 
+test "only spaces, tabs, carriage returns and line feeds are ignored around a line" {
+  expect parse(each("\tEST5 ", " \t\r\nEST5 \t\r\n")) == parse("EST5")
+
+  other = each("\u{c}", "\u{b}", "\u{a0}")  // A form feed, a vertical tab and a no-break space.
+  expect refusal("{other}EST5") == (:bad_name, 0)
+  expect refusal("EST5{other}") == (:extra_text, 4)
+}
+
 test "an error says where and why" {
   error = ParseError { problem: :extra_text, position: 5 }
   expect "{error}" == "at byte 5: expected the end of the line"
