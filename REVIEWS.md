@@ -95,3 +95,6 @@ None of these is a wrong answer or a crash, but each could get in a user's way.
    31 January. README.md warns only of building one.
 5. **A form feed, a vertical tab or a no-break space around a line is refused.** NOTES.md says that
    whitespace there is ignored, which holds for spaces, tabs, CR and LF.
+
+The owner has since decided every point in both lists. These five are dealt with: such a program is
+now released, and README.md covers the other four. The rest stay as the package has them.
