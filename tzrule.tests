@@ -120,11 +120,20 @@ test "an error says where and why" {
   expect "{error}" == "at byte 5: expected the end of the line"
 }
 
-// Returns the message for a bad line, up to its examples.
-fn complaint(line: Str) -> Text {
-  _ = parse(line) catch error { return "{error}".cut(',').0 }
+fn message(line: Str) -> Text {
+  _ = parse(line) catch error { return "{error}" }
   "accepted"
 }
+
+test "an error goes on to give examples or a reason" {
+  expect message("America/New_York")
+    == "at byte 7: expected an offset of up to 24 hours, such as 5 or -5:30"
+  expect message("EST5EDT")
+    == "at byte 7: expected a comma and a date, since summer time needs a start and an end"
+}
+
+// Returns the message for a bad line, up to its examples.
+fn complaint(line: Str) -> Text { message(line).cut(',').0 }
 
 test complaint {
   "E5"              => "at byte 0: expected a name of three or more characters"

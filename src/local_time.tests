@@ -25,6 +25,12 @@ test "any other is accepted as it's given" (local: LocalTime) {
   expect made == local
 }
 
+test "a date is accepted only if it exists, in a Year" {
+  expect LocalDate.of(2028, 2, 29).map(date => "{date}") == "2028-02-29"
+  expect LocalDate.of(2100, 2, 29) is none
+  expect LocalDate.of(150_000_000_001, 1, 1) is none
+}
+
 test "a part of the time that's left out is 0" {
   expect LocalTime.of(2027, 1, 7) == LocalTime.of(2027, 1, 7, 0, 0, 0)
   expect LocalTime.of(2027, 1, 7) == LocalTime { year: 2027, month: 1, day: 7 }

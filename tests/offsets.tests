@@ -1,5 +1,5 @@
 import tzrule
-import ./helpers { at, new_york, sydney }
+import ./helpers { at, new_york, sydney, widest_offset }
 
 fn clock(line: Str, utc: Str) -> Text {
   zone = tzrule.parse(line)
@@ -25,6 +25,13 @@ test "Ireland's second name is its winter time" {
     == tzrule.Offset { name: "GMT", seconds_east: 0, is_summer: true }
   expect dublin.offset_at(at("2027-07-07 12:00:00"))
     == tzrule.Offset { name: "IST", seconds_east: 3600, is_summer: false }
+}
+
+test "the widest offset is a second short of 26 hours" {
+  zone = tzrule.parse(widest_offset)
+  expect zone.offset_at(1811808000)
+    == tzrule.Offset { name: "BBB", seconds_east: 93_599, is_summer: true }
+  expect "{zone.to_local(1811808000)}" == "2027-06-02 01:59:59"
 }
 
 test "the first and last instants have local times" {

@@ -1,4 +1,4 @@
-import tzrule { LocalTime }
+import tzrule { Instant, LocalTime }
 import ./helpers { at, new_york, sydney }
 
 // Describes a local time's resolution, with the instants in UTC.
@@ -69,4 +69,10 @@ test "the first and last instants come back from their local times" {
 test "the first and last years can be resolved" {
   local = LocalTime { year: each(-150_000_000_000, 150_000_000_000), month: each(1, 12), day: 31 }
   expect tzrule.parse(sydney).resolve(local) is :unique(_)
+}
+
+test "the last local time resolves to a number that isn't an Instant" {
+  local = LocalTime { year: 150_000_000_000, month: 12, day: 31, hour: 23, minute: 59, second: 59 }
+  expect tzrule.parse(new_york).resolve(local) == :unique(4733542737864421199)
+  expect Instant.of(4733542737864421199) is none
 }

@@ -1,7 +1,8 @@
 import tzrule { Alarm, Days, IfRepeated, IfSkipped, Ring }
-import ./helpers { at, new_york }
+import ./helpers { at, new_york, widest_offset }
 
 const lord_howe = "<+1030>-10:30<+11>-11,M10.1.0,M4.1.0"
+const greenland = "<-02>2<-01>,M3.5.0/-1,M10.5.0/0"
 
 // Skips all of 30 December.
 const date_line = "<-10>10<+14>-14,J364/0,J60/0"
@@ -85,6 +86,12 @@ test "a shorter month uses its last day" {
   ]
 }
 
+test "a century's February has a day 29 only once in 400 years" {
+  monthly = alarm_on(:day_of_month(29), 12)
+  expect next("JST-9", monthly, 4105123200) == "4107466800, due 2100-02-28 12:00:00"
+  expect next("JST-9", monthly, 13572144000) == "13574574000, due 2400-02-29 12:00:00"
+}
+
 test "week five is the last" {
   last_friday = alarm_on(:weekday_of_month(5, 5), 17)
   expect next("JST-9", last_friday, 1832943600) == "1835078400, due 2028-02-25 17:00:00"
@@ -126,6 +133,12 @@ test "rings are in the order of their instants, and not of their due times" {
   both = alarm_on(daily, 7, if_repeated: :both)
   rings = tzrule.parse(two_days).rings(both, jump - 2 * 86_400, jump + 3 * 86_400, 10)
   expect rings.map(ring => ring.due.day) == [18, 19, 18, 19, 20]
+}
+
+test "rings are found each way at the widest offset" {
+  midnight = alarm_on(daily, 0)
+  expect last(widest_offset, midnight, 1811808000) == "1811800801, due 2027-06-02 00:00:00"
+  expect next(widest_offset, midnight, 1811808000) == "1811887201, due 2027-06-03 00:00:00"
 }
 
 test "rings stop at the ends of the range of instants" {
@@ -176,6 +189,30 @@ test "a pause doesn't use up a span's count" {
   ]
 }
 
+test "a year's rings can be counted, and have a first and a last" {
+  zone = tzrule.parse(new_york)
+  (after, until) = (1798779600, 1830315600)  // The local year 2027.
+  heating = alarm_on(:weekdays([1, 2, 3, 4, 5]), 6, 45)
+  expect zone.rings(heating, after, until, 1000).count() == 261
+  expect zone.rings(heating, after, until, 1000).first()?.at == 1798803900
+  expect zone.rings(heating, after, until, 1000).last()?.at == 1830253500
+
+  expect zone.rings(heating, after, until, 100).count() == 100
+  expect describe(zone.rings(heating, after, until, 100).last())
+    == "1810809900, due 2027-05-20 06:45:00"
+
+  away = holiday_heating()
+  expect zone.rings(away, after, until, 1000).count() == 255
+  expect zone.rings(away, after, until, 1000).last()?.at == 1829562300
+}
+
+test "a pause may cross into the year 0" {
+  nightly = Alarm.of(daily, 23, 59, 59) else panic("a test's alarm is invalid")
+  away = paused(nightly, (-1, 12, 31), (0, 1, 1))
+  expect next("UTC0", away, -62167219200) == "-62167046401, due 0000-01-02 23:59:59"
+  expect last("UTC0", away, -62167219200) == "-62167305601, due -0001-12-30 23:59:59"
+}
+
 test "a pause goes by the local date, and not by that in UTC" {
   nightly = paused_on(alarm_on(daily, 23, 30), (2027, 7, 4))
   expect between(new_york, nightly, 1814630400, 1814889600, 10)
@@ -212,6 +249,12 @@ test "a pause goes by the due date, though the ring lands on another" {
     == "1830186000, moved from 2027-12-30 07:00:00"
   expect next(date_line, paused_on(thursday, (2027, 12, 30)), 1830074400)
     == "1830704400, due 2028-01-06 07:00:00"
+}
+
+test "a ring that's moved from the day before a pause may land within it" {
+  nightly = paused(alarm_on(daily, 23, 30), (2027, 3, 28), (2027, 3, 29))
+  expect between(greenland, nightly, 1806156000, 1 << 62, 2)
+    == ["1806195600, moved from 2027-03-27 23:30:00", "1806453000, due 2027-03-30 23:30:00"]
 }
 
 test "a ring that two dates share is kept for the one that isn't paused" {
