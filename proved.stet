@@ -171,8 +171,8 @@ pub proof fn a_pause_is_exact(zone: Zone, alarm: Alarm) {
       == (zone.calls_for(alarm.without_pause(), ring) and not is_paused(alarm, ring.due))
   } by {
     if alarm.pause is some(pause) {
-      local_time.days_are_in_order(pause.first, ring.due)
-      local_time.days_are_in_order(pause.last, ring.due)
+      local_time.days_are_in_order(pause.first, local_time.date_of(ring.due))
+      local_time.days_are_in_order(pause.last, local_time.date_of(ring.due))
     }
   }
 }

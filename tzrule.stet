@@ -8,9 +8,9 @@ part src/parser, src/rings
 
 import scan { Scanner }
 import ./src/alarms
-import ./src/calendar
+import ./src/calendar { day_containing }
 import ./src/date_rule { DateRule }
-import ./src/local_time { day_number, day_number_of, to_seconds }
+import ./src/local_time { date_of, day_number, to_seconds }
 import ./src/notation
 import ./src/summer { Change, Schedule, WideInstant, widest_instant }
 

@@ -3,7 +3,8 @@
 import ./calendar { Month, days_in_month, seconds_per_day }
 import ./date_rule { DateRule }
 import ./local_time {
-  Hour, LocalDate, LocalTime, MinuteOrSecond, Year, day_number, day_number_of, to_seconds,
+  Hour, LocalDate, LocalTime, MinuteOrSecond, Year, date_of, day_number, is_date, numbers_of,
+  to_seconds,
 }
 
 // The dates that an alarm is due on. These hold any numbers, such as a user typed, and `Alarm.of`
@@ -77,15 +78,12 @@ pub fn Alarm.of(
 // Returns the alarm with this pause in place of any that it had. Each date is a year, a month and a
 // day. It returns none if either date doesn't exist, or if the last is before the first.
 pub fn Alarm.with_pause(self, first: (Int, Int, Int), last: (Int, Int, Int)) -> Alarm? {
-  spec are_dates = LocalTime.of(first.0, first.1, first.2) is not none
-    and LocalTime.of(last.0, last.1, last.2) is not none
-
-  claim (result is not none) == (are_dates and first <= last)
+  claim (result is not none) == (is_date(first) and is_date(last) and first <= last)
   claim if result is some(alarm) {
     alarm.without_pause() == @without_pause()
       and alarm.pause is some(kept)
-      and (kept.first.year, kept.first.month, kept.first.day) == first
-      and (kept.last.year, kept.last.month, kept.last.day) == last
+      and numbers_of(kept.first) == first
+      and numbers_of(kept.last) == last
   }
 
   claim terminates
@@ -126,15 +124,15 @@ pub type DueDay = Int where -54_000_000_000_000 <= it <= 54_000_000_000_000
 
 // Whether the day with this number is within the pause.
 pub fn covers(pause: Pause, day: Int) -> Bool {
-  day_number_of(pause.first) <= day <= day_number_of(pause.last)
+  day_number(pause.first) <= day <= day_number(pause.last)
 }
 
 // Returns when the alarm is due on the day with this number, or none if it's paused then or that
 // isn't one of its days.
 pub fn due_on(alarm: Alarm, day: DueDay) -> LocalTime? {
-  claim if result is some(due) { is_due(alarm, due) and day_number(due) == day }
+  claim if result is some(due) { is_due(alarm, due) and day_number(date_of(due)) == day }
   claim every local: LocalTime {
-    if is_due(alarm, local) and day_number(local) == day { result == local }
+    if is_due(alarm, local) and day_number(date_of(local)) == day { result == local }
   }
 
   time = alarm.hour * 3600 + alarm.minute * 60 + alarm.second
@@ -160,8 +158,8 @@ pub fn due_on(alarm: Alarm, day: DueDay) -> LocalTime? {
 pub spec fn is_due(alarm: Alarm, local: LocalTime) -> Bool {
   is_set_for(alarm, local)
     and if alarm.pause is some(pause) {
-      day_number(local) < day_number_of(pause.first)
-        or day_number(local) > day_number_of(pause.last)
+      day = day_number(date_of(local))
+      day < day_number(pause.first) or day > day_number(pause.last)
     }
 }
 
@@ -199,12 +197,12 @@ spec fn due_in(alarm: Alarm, year: Year, month: Month) -> LocalTime {
 
 // Returns a time that the alarm is set for in the five weeks from this day.
 pub spec fn due_soon(alarm: Alarm, day: DueDay) -> LocalTime {
-  claim is_set_for(alarm, result) and day <= day_number(result) < day + 35
+  claim is_set_for(alarm, result) and day <= day_number(date_of(result)) < day + 35
 
   year = calendar.year_of(day)
   month = calendar.month_of(year, day)
   this_month = due_in(alarm, year, month)
-  if day_number(this_month) >= day { return this_month }
+  if day_number(date_of(this_month)) >= day { return this_month }
 
   proof calendar.months_follow_each_other(year, month)
   if month == 12 { due_in(alarm, year + 1, 1) } else { due_in(alarm, year, month + 1) }

@@ -68,6 +68,9 @@ pub proof fn years_are_in_order(a: WideYear, b: WideYear) {
   claim if a < b { first_of_year(a) + days_in_year(a) <= first_of_year(b) }
 }
 
+// Returns the number of the day in which this count of seconds from 1970 falls.
+pub fn day_containing(seconds: Int) -> Int { seconds.floor_div(seconds_per_day) }
+
 pub fn year_of(day: DayNumber) -> WideYear {
   claim first_of_year(result) <= day < first_of_year(result + 1)
 

@@ -12,6 +12,40 @@ pub type Day = Int where 1 <= it <= 31
 pub type Hour = Int where 0 <= it <= 23
 pub type MinuteOrSecond = Int where 0 <= it <= 59
 
+// A whole day, in no particular zone.
+pub data LocalDate { year: Year, month: Month, day: Day } where day <= days_in_month(year, month)
+
+// Returns none if there's no such date.
+pub fn LocalDate.of(year: Int, month: Int, day: Int) -> LocalDate? {
+  claim (result is not none) == is_date((year, month, day))
+  claim if result is some(date) { numbers_of(date) == (year, month, day) }
+
+  if day > days_in_month(year, try Month.of(month)) { return none }
+  LocalDate { year: try Year.of(year), month, day: try Day.of(day) }
+}
+
+// Whether a caller's year, month and day name a date. This checks `LocalDate.of`, so it spells out
+// its own limits.
+pub spec fn is_date(numbers: (Int, Int, Int)) -> Bool {
+  (year, month, day) = numbers
+  -150_000_000_000 <= year <= 150_000_000_000
+    and 1 <= month <= 12
+    and 1 <= day <= days_in_month(year, month)
+}
+
+// The date as a caller would give it.
+pub spec fn numbers_of(date: LocalDate) -> (Int, Int, Int) { (date.year, date.month, date.day) }
+
+LocalDate is Shown {
+  fn text(self) -> Text {
+    sign = if @year < 0 { "-" } else { "" }
+    "{sign}{@year.abs().zero_pad(4)}-{@month.zero_pad(2)}-{@day.zero_pad(2)}"
+  }
+}
+
+// Counts the days from 1970-01-01 to the date.
+pub fn day_number(date: LocalDate) -> Int { first_of_month(date.year, date.month) + date.day - 1 }
+
 // A date and a time of day, in no particular zone. The year before 1 is 0.
 pub data LocalTime {
   year: Year,
@@ -31,22 +65,20 @@ pub fn LocalTime.of(
   minute: Int = 0,
   second: Int = 0,
 ) -> LocalTime? {
-  spec is_date = 1 <= month <= 12 and 1 <= day <= days_in_month(year, month)
   spec is_time = 0 <= hour < 24 and 0 <= minute < 60 and 0 <= second < 60
 
-  claim (result is not none)
-    == (is_date and is_time and -150_000_000_000 <= year <= 150_000_000_000)
+  claim (result is not none) == (is_date((year, month, day)) and is_time)
   claim if result is some(local) {
     (local.year, local.month, local.day) == (year, month, day)
       and (local.hour, local.minute, local.second) == (hour, minute, second)
   }
 
-  if day > days_in_month(year, try Month.of(month)) { return none }
+  date = try LocalDate.of(year, month, day)
 
   LocalTime {
-    year: try Year.of(year),
-    month,
-    day: try Day.of(day),
+    year: date.year,
+    month: date.month,
+    day: date.day,
     hour: try Hour.of(hour),
     minute: try MinuteOrSecond.of(minute),
     second: try MinuteOrSecond.of(second),
@@ -58,45 +90,23 @@ pub fn LocalTime.weekday(self) -> Weekday {
   // 1970 began on a Thursday, and the weekday moves on at each midnight.
   claim result == (to_seconds(self).floor_div(24 * 60 * 60) + 4).floor_mod(7)
 
-  calendar.weekday_of(day_number(self))
+  calendar.weekday_of(day_number(date_of(self)))
 }
 
 LocalTime is Shown {
   fn text(self) -> Text {
-    date = LocalDate { year: @year, month: @month, day: @day }
-    "{date} {@hour.zero_pad(2)}:{@minute.zero_pad(2)}:{@second.zero_pad(2)}"
+    "{date_of(self)} {@hour.zero_pad(2)}:{@minute.zero_pad(2)}:{@second.zero_pad(2)}"
   }
 }
 
-// A whole day, in no particular zone.
-pub data LocalDate { year: Year, month: Month, day: Day } where day <= days_in_month(year, month)
-
-// Returns none if there's no such date.
-pub fn LocalDate.of(year: Int, month: Int, day: Int) -> LocalDate? {
-  claim (result is none) == (LocalTime.of(year, month, day) is none)
-  claim if result is some(date) { (date.year, date.month, date.day) == (year, month, day) }
-
-  midnight = try LocalTime.of(year, month, day)
-  LocalDate { year: midnight.year, month: midnight.month, day: midnight.day }
-}
-
-LocalDate is Shown {
-  fn text(self) -> Text {
-    sign = if @year < 0 { "-" } else { "" }
-    "{sign}{@year.abs().zero_pad(4)}-{@month.zero_pad(2)}-{@day.zero_pad(2)}"
-  }
-}
-
-pub fn day_number(local: LocalTime) -> Int {
-  first_of_month(local.year, local.month) + local.day - 1
-}
-
-pub fn day_number_of(date: LocalDate) -> Int {
-  day_number(LocalTime { year: date.year, month: date.month, day: date.day })
+// As a method, this would be part of what the package's callers see.
+pub fn date_of(local: LocalTime) -> LocalDate {
+  LocalDate { year: local.year, month: local.month, day: local.day }
 }
 
 pub fn to_seconds(local: LocalTime) -> Int {
-  day_number(local) * seconds_per_day + local.hour * 3600 + local.minute * 60 + local.second
+  day = day_number(date_of(local))
+  day * seconds_per_day + local.hour * 3600 + local.minute * 60 + local.second
 }
 
 pub fn from_seconds(seconds: ClockSeconds) -> LocalTime {
@@ -150,24 +160,20 @@ spec fn ticks_to(now: LocalTime, next: LocalTime) -> Bool {
 pub proof fn seconds_identify(a: LocalTime, b: LocalTime) {
   claim (to_seconds(a) == to_seconds(b)) == (a == b)
 
+  earlier_month_comes_first(date_of(a), date_of(b))
+  earlier_month_comes_first(date_of(b), date_of(a))
+}
+
+// Days are numbered in the order of their years, months and days.
+pub proof fn days_are_in_order(a: LocalDate, b: LocalDate) {
+  claim (numbers_of(a) <= numbers_of(b)) == (day_number(a) <= day_number(b))
+  claim (numbers_of(b) <= numbers_of(a)) == (day_number(b) <= day_number(a))
+
   earlier_month_comes_first(a, b)
   earlier_month_comes_first(b, a)
 }
 
-// Days are numbered in the order of their years, months and days.
-pub proof fn days_are_in_order(date: LocalDate, local: LocalTime) {
-  spec one = (date.year, date.month, date.day)
-  spec other = (local.year, local.month, local.day)
-
-  claim (one <= other) == (day_number_of(date) <= day_number(local))
-  claim (other <= one) == (day_number(local) <= day_number_of(date))
-
-  spec midnight = LocalTime { year: date.year, month: date.month, day: date.day }
-  earlier_month_comes_first(midnight, local)
-  earlier_month_comes_first(local, midnight)
-}
-
-proof fn earlier_month_comes_first(a: LocalTime, b: LocalTime) {
+proof fn earlier_month_comes_first(a: LocalDate, b: LocalDate) {
   claim if a.year < b.year or (a.year == b.year and a.month < b.month) {
     first_of_month(a.year, a.month) + a.day <= first_of_month(b.year, b.month)
   }

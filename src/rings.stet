@@ -29,14 +29,14 @@ pub fn Zone.next_ring(self, alarm: Alarm, after: Instant) -> Ring? {
   // The clocks can change by more than a day, so a later day's ring may come sooner. The search
   // goes on until none could. Of rings at the same instant, it keeps the last that it meets.
   var found: Ring? = none
-  var day = day_of(after - offset_limit)
-  while day <= day_of((found?.at else last_instant) + offset_limit) {
+  var day = day_containing(after - offset_limit)
+  while day <= day_containing((found?.at else last_instant) + offset_limit) {
     invariant if found is some(next) {
-      @calls_for(alarm, next) and next.at > after and day_number(next.due) < day
+      @calls_for(alarm, next) and next.at > after and next.due_day() < day
     }
 
     invariant every other: Ring {
-      if @calls_for(alarm, other) and other.at > after and day_number(other.due) < day {
+      if @calls_for(alarm, other) and other.at > after and other.due_day() < day {
         found is some(next) and (next.at < other.at or next.stands_for(other))
       }
     }
@@ -48,7 +48,7 @@ pub fn Zone.next_ring(self, alarm: Alarm, after: Instant) -> Ring? {
     }
 
     // A pause may last for billions of years, so it's passed in one step.
-    if alarm.pause is some(pause) and alarms.covers(pause, day) { day = day_number_of(pause.last) }
+    if alarm.pause is some(pause) and alarms.covers(pause, day) { day = day_number(pause.last) }
     day += 1
   }
 
@@ -67,14 +67,14 @@ pub fn Zone.last_ring(self, alarm: Alarm, until: Instant) -> Ring? {
 
   // This searches backward, so of rings at the same instant, it keeps the first that it meets.
   var found: Ring? = none
-  var day = day_of(until + offset_limit)
-  while day >= day_of((found?.at else first_instant) - offset_limit) {
+  var day = day_containing(until + offset_limit)
+  while day >= day_containing((found?.at else first_instant) - offset_limit) {
     invariant if found is some(last) {
-      @calls_for(alarm, last) and last.at <= until and day_number(last.due) > day
+      @calls_for(alarm, last) and last.at <= until and last.due_day() > day
     }
 
     invariant every other: Ring {
-      if @calls_for(alarm, other) and other.at <= until and day_number(other.due) > day {
+      if @calls_for(alarm, other) and other.at <= until and other.due_day() > day {
         found is some(last) and (last.at > other.at or last.stands_for(other))
       }
     }
@@ -85,7 +85,7 @@ pub fn Zone.last_ring(self, alarm: Alarm, until: Instant) -> Ring? {
       if found is not some(latest) or ring.at > latest.at { found = ring }
     }
 
-    if alarm.pause is some(pause) and alarms.covers(pause, day) { day = day_number_of(pause.first) }
+    if alarm.pause is some(pause) and alarms.covers(pause, day) { day = day_number(pause.first) }
     day -= 1
   }
 
@@ -126,13 +126,11 @@ pub Rings is Iterator {
   }
 }
 
-fn day_of(seconds: Int) -> Int { seconds.floor_div(calendar.seconds_per_day) }
-
 // Returns the rings for one day's due time, whether or not another day's fall at the same instants.
 fn Zone.rings_due_on(self, alarm: Alarm, day: alarms.DueDay) -> List<Ring> {
-  claim every ring in result { @calls_for(alarm, ring) and day_number(ring.due) == day }
+  claim every ring in result { @calls_for(alarm, ring) and ring.due_day() == day }
   claim every ring: Ring {
-    if @calls_for(alarm, ring) and day_number(ring.due) == day { result.has(ring) }
+    if @calls_for(alarm, ring) and ring.due_day() == day { result.has(ring) }
   }
 
   claim result.size <= 2 and if result.size == 2 { result[0].at < result[1].at }
@@ -168,6 +166,9 @@ internal spec fn Zone.has_ring(self, alarm: Alarm, ring: Ring) -> Bool {
     if @calls_for(alarm, other) and other.at == ring.at { ring.stands_for(other) }
   }
 }
+
+// The number of the day on which the ring was due. A moved one may land on another.
+spec fn Ring.due_day(self) -> Int { day_number(date_of(@due)) }
 
 // Rings at the same instant are one ring, which gives the latest of their due times.
 spec fn Ring.stands_for(self, other: Ring) -> Bool {
@@ -220,8 +221,8 @@ proof fn one_jump_skips_a_time(zone: Zone, a: Int, b: Int, clock: Int) {
 // `to`.
 internal spec fn Zone.is_clear_of_pause(self, alarm: Alarm, from: Instant, to: Instant) -> Bool {
   pause = alarm.pause else return true
-  day_number_of(pause.last) < day_of(@clock_at(from))
-    or day_number_of(pause.first) > day_of(@clock_at(to))
+  day_number(pause.last) < day_containing(@clock_at(from))
+    or day_number(pause.first) > day_containing(@clock_at(to))
 }
 
 // Any 80 days outside the pause have a ring, whatever the clocks skip, so a search never has far to
@@ -232,8 +233,8 @@ internal proof fn rings_are_never_far_apart(zone: Zone, alarm: Alarm, from: Inst
   claim any ring: Ring { zone.calls_for(alarm, ring) and from < ring.at <= to }
 
   // These are too far apart for one jump to skip both, and too close for two jumps to.
-  spec one = alarms.due_soon(alarm, day_of(from) + 3)
-  spec other = alarms.due_soon(alarm, day_number(one) + 3)
+  spec one = alarms.due_soon(alarm, day_containing(from) + 3)
+  spec other = alarms.due_soon(alarm, day_number(date_of(one)) + 3)
   if zone.resolve(one) is :gap(a)
       and zone.resolve(other) is :gap(b)
       and zone.summer is some(daylight) {

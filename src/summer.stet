@@ -1,6 +1,6 @@
 // When summer time is in force. Instants are seconds since the start of 1970 in UTC.
 
-import ./calendar { WideYear, first_of_year, seconds_per_day, year_of }
+import ./calendar { WideYear, day_containing, first_of_year, seconds_per_day, year_of }
 import ./date_rule { DateRule }
 import ./local_time { LocalTime, Year, to_seconds }
 
@@ -17,6 +17,10 @@ pub const widest_instant = 5_000_000_000_000_000_000
 
 // An instant, or a guess at one that was made from a local time.
 pub type WideInstant = Int where -widest_instant <= it <= widest_instant
+
+// When the clocks change, so the second before it is a WideInstant too. As a type, this removes a
+// guard in `Zone.transitions` that a user's `must not panic` can't always rule out from the claims.
+pub type ChangeInstant = Int where -widest_instant < it <= widest_instant
 
 // A yearly change of the clocks. Its time is read on the clock as it was before the change.
 pub data Change { date: DateRule, time: ChangeTime, offset_before: OffsetSeconds }
@@ -53,7 +57,7 @@ pub fn Schedule.is_summer(self, instant: WideInstant) -> Bool {
 
   // A change can fall about a week outside its own year. So the next year's summer may have begun,
   // and one that crosses the new year may still be running from two years ago.
-  now = year_of(instant.floor_div(seconds_per_day))
+  now = year_of(day_containing(instant))
   @summer_has(now, instant)
     or @summer_has(now - 1, instant)
     or @summer_has(now + 1, instant)
@@ -71,7 +75,7 @@ pub fn is_in_year(instant: Int, year: Year) -> Bool {
 }
 
 // Returns the instants of this year, in UTC, at which summer time begins or ends.
-pub fn Schedule.switches_in(self, year: Year) -> List<Int> {
+pub fn Schedule.switches_in(self, year: Year) -> List<ChangeInstant> {
   claim every instant in result { @switches_at(instant, year) }
   claim every instant: Int {
     if @switches_at(instant, year) { result.has(instant) }
@@ -87,7 +91,7 @@ pub fn Schedule.switches_in(self, year: Year) -> List<Int> {
 }
 
 // A neighboring year's change may fall in this one.
-fn Schedule.changes_around(self, year: Year) -> [Int; 6] {
+fn Schedule.changes_around(self, year: Year) -> [ChangeInstant; 6] {
   claim every instant: Int {
     if @switches_at(instant, year) { result.has(instant) }
   }
