@@ -1,10 +1,14 @@
 // Reads a time zone from a one-line rule, such as EST5EDT,M3.2.0,M11.1.0, with no zone database.
+//
+// This file has `parse` and a zone's calls for offsets, local times and transitions. Its calls for
+// rings are in src/rings.stet. Alarms are made in src/alarms.stet, and local times and dates in
+// src/local_time.stet.
 
 pub module
 
 must not panic
 
-part src/parser, src/rings
+part src/clocks, src/parser, src/rings
 
 import scan { Scanner }
 import ./src/alarms
@@ -94,38 +98,7 @@ pub fn parse(line: Str) -> Zone fails ParseError {
   zone
 }
 
-// Whether this is the zone that the line describes. Its offsets count westward.
-spec fn Zone.means(self, line: notation.Line) -> Bool {
-  @standard.name == line.name
-    and @standard.seconds_east == -line.seconds_west
-    and if line.summer is some(written) {
-      @summer is some(daylight) and daylight.means(written, line.seconds_west)
-    } else {
-      @summer is none
-    }
-}
-
-// Summer is an hour less far west, unless the line says otherwise. Its start is read on the
-// standard clock, and its end on the summer clock.
-spec fn Summer.means(self, written: notation.Summer, standard_west: Int) -> Bool {
-  summer_west = written.seconds_west else (standard_west - 60 * 60)
-  @offset.name == written.name
-    and @offset.seconds_east == -summer_west
-    and change_means(@schedule.start, written.start, -standard_west)
-    and change_means(@schedule.end, written.end, -summer_west)
-}
-
-// A change is at 02:00, unless the line says otherwise.
-spec fn change_means(change: Change, written: notation.Change, clock_east: Int) -> Bool {
-  change.date == written.date
-    and change.time == (written.time else (2 * 60 * 60))
-    and change.offset_before == clock_east
-}
-
-spec fn ParseError.reports(self, refusal: notation.Refusal, line: Str) -> Bool {
-  @problem == refusal.problem and @position == line.size - refusal.bytes_left
-}
-
+// Returns the offset that the zone's clocks are on at this instant.
 pub fn Zone.offset_at(self, instant: Instant) -> read Offset {
   claim result == @offset_due(instant)
   claim terminates
@@ -176,28 +149,6 @@ pub fn Zone.resolve(self, local: LocalTime) -> Resolution {
   }
 }
 
-// Finds the second at which the clocks pass a time that they never show, by bisection.
-fn Zone.jump_over(self, clock: Int, from: WideInstant, to: WideInstant) -> Transition {
-  // No two offsets are further apart than this. The guards below need it as a plain `require`, or a
-  // user's `must not panic` rejects them.
-  require from < to < from + 52 * 3600
-
-  proved require @clock_at(from) < clock < @clock_at(to)
-  proved require every instant in from..=to { @clock_at(instant) != clock }
-
-  claim @has_transition(result) and @clock_at(result.at - 1) < clock < @clock_at(result.at)
-
-  var before = from, after = to
-  while after - before > 1 {
-    invariant from <= before < after <= to and @clock_at(before) < clock < @clock_at(after)
-
-    middle = before + (after - before) / 2
-    if @clock_at(middle) < clock { before = middle } else { after = middle }
-  }
-
-  @transition_at(after)
-}
-
 // Returns the changes that fall within this year in UTC, earliest first. There are usually two, and
 // none if the zone has no summer time or has it all year.
 pub fn Zone.transitions(self, year: Year) -> List<Transition> {
@@ -217,58 +168,4 @@ pub fn Zone.transitions(self, year: Year) -> List<Transition> {
 
   daylight = @summer else return []
   daylight.schedule.switches_in(year).map(at => @transition_at(at))
-}
-
-fn Zone.transition_at(self, at: Int) -> Transition {
-  require -widest_instant < at <= widest_instant
-
-  Transition { at, before: @offset_in_force(at - 1), after: @offset_in_force(at) }
-}
-
-// The offset that the line calls for.
-spec fn Zone.offset_due(self, instant: Int) -> Offset {
-  is_summer = any year: summer.PeriodYear { @is_in_summer_of(year, instant) }
-  if @summer is some(daylight) and is_summer { daylight.offset } else { @standard }
-}
-
-// A year's summer, as someone with both of the zone's clocks would tell it. It lasts from when the
-// standard clock shows the start until the summer clock shows the end, or the next year's end if it
-// was already past this year's. This checks `summer_has` and `instant_in`, so it mustn't call them.
-spec fn Zone.is_in_summer_of(self, year: summer.PeriodYear, instant: Int) -> Bool {
-  daylight = @summer else return false
-  standard_clock = instant + @standard.seconds_east
-  summer_clock = instant + daylight.offset.seconds_east
-  since_start = standard_clock - daylight.schedule.start.reading_in(year)
-  end = daylight.schedule.end
-  was_past_end = summer_clock - since_start > end.reading_in(year)
-
-  since_start >= 0
-    and summer_clock < if was_past_end { end.reading_in(year + 1) } else { end.reading_in(year) }
-}
-
-// Whether the offset really changes as the transition says.
-spec fn Zone.has_transition(self, transition: Transition) -> Bool {
-  -widest_instant < transition.at <= widest_instant
-    and transition.before != transition.after
-    and transition.before == @offset_in_force(transition.at - 1)
-    and transition.after == @offset_in_force(transition.at)
-}
-
-// Returns the local time as a count of seconds.
-fn Zone.clock_at(self, instant: WideInstant) -> Int {
-  claim result == instant + @offset_due(instant).seconds_east
-
-  instant + @offset_in_force(instant).seconds_east
-}
-
-// This also takes the instants of the few years that a LocalTime can name and an Instant can't.
-fn Zone.offset_in_force(self, instant: WideInstant) -> read Offset {
-  // The claims of `resolve` and `transitions` rest on this one in those years.
-  claim result == @offset_due(instant)
-
-  if @summer is some(daylight) and daylight.schedule.is_summer(instant) {
-    daylight.offset
-  } else {
-    @standard
-  }
 }

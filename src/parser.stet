@@ -188,3 +188,38 @@ fn read_number(edit scanner: Scanner, low: Int, high: Int) -> Int? {
   max_digits = if high < 100 { 2 } else { 3 }
   if text.size <= max_digits and low <= number <= high { number } else { none }
 }
+
+// The rest is for the claims. It says what a line from src/notation.stet means, and spells out its
+// own defaults, so as to be a check on the constants above.
+
+// Whether this is the zone that the line describes. Its offsets count westward.
+spec fn Zone.means(self, line: notation.Line) -> Bool {
+  @standard.name == line.name
+    and @standard.seconds_east == -line.seconds_west
+    and if line.summer is some(written) {
+      @summer is some(daylight) and daylight.means(written, line.seconds_west)
+    } else {
+      @summer is none
+    }
+}
+
+// Summer is an hour less far west, unless the line says otherwise. Its start is read on the
+// standard clock, and its end on the summer clock.
+spec fn Summer.means(self, written: notation.Summer, standard_west: Int) -> Bool {
+  summer_west = written.seconds_west else (standard_west - 60 * 60)
+  @offset.name == written.name
+    and @offset.seconds_east == -summer_west
+    and change_means(@schedule.start, written.start, -standard_west)
+    and change_means(@schedule.end, written.end, -summer_west)
+}
+
+// A change is at 02:00, unless the line says otherwise.
+spec fn change_means(change: Change, written: notation.Change, clock_east: Int) -> Bool {
+  change.date == written.date
+    and change.time == (written.time else (2 * 60 * 60))
+    and change.offset_before == clock_east
+}
+
+spec fn ParseError.reports(self, refusal: notation.Refusal, line: Str) -> Bool {
+  @problem == refusal.problem and @position == line.size - refusal.bytes_left
+}
