@@ -8,7 +8,7 @@ pub module
 
 must not panic
 
-part src/clocks, src/parser, src/rings
+part src/clocks, src/parser, src/rings, src/ring_series, src/ring_lemmas
 
 import scan { Scanner }
 import ./src/alarms

@@ -1,4 +1,4 @@
-// When an alarm rings in a zone.
+// Finds when an alarm rings in a zone. The claims' terms are defined in ring_series.stet.
 
 part of tzrule
 
@@ -158,105 +158,4 @@ fn Zone.rings_due_on(self, alarm: Alarm, day: alarms.DueDay) -> List<Ring> {
   }
 
   instants.filter_map(at => Ring { at: try Instant.of(at), due, is_moved: resolution is :gap(_) })
-}
-
-// Whether this is one of the alarm's rings. This is the series that every way of asking agrees on.
-internal spec fn Zone.has_ring(self, alarm: Alarm, ring: Ring) -> Bool {
-  @calls_for(alarm, ring) and every other: Ring {
-    if @calls_for(alarm, other) and other.at == ring.at { ring.stands_for(other) }
-  }
-}
-
-// The number of the day on which the ring was due. A moved one may land on another.
-spec fn Ring.due_day(self) -> Int { day_number(date_of(@due)) }
-
-// Rings at the same instant are one ring, which gives the latest of their due times.
-spec fn Ring.stands_for(self, other: Ring) -> Bool {
-  @at == other.at and to_seconds(@due) >= to_seconds(other.due)
-}
-
-// Whether the ring's due time calls for it, as someone who watched the clocks would tell. This
-// checks `rings_due_on`, so it mustn't call that or `resolve`.
-internal spec fn Zone.calls_for(self, alarm: Alarm, ring: Ring) -> Bool {
-  claim if result { (ring.at - to_seconds(ring.due)).abs() < offset_limit }
-
-  if not alarms.is_due(alarm, ring.due) { return false }
-
-  due = to_seconds(ring.due)
-  if not ring.is_moved {
-    return @clock_at(ring.at) == due and match alarm.if_repeated {
-      :first => every instant: WideInstant {
-        if @clock_at(instant) == due { ring.at <= instant }
-      }
-      :second => every instant: WideInstant {
-        if @clock_at(instant) == due { ring.at >= instant }
-      }
-      :both => true
-    }
-  }
-
-  is_skipped = every instant: WideInstant { @clock_at(instant) != due }
-  is_skipped and match alarm.if_skipped {
-    :at_jump => @jumps_over(ring.at, due)
-    :late => any jump: Int {
-      @jumps_over(jump, due) and ring.at + @offset_in_force(jump - 1).seconds_east == due
-    }
-    :not_at_all => false
-  }
-}
-
-spec fn Zone.jumps_over(self, at: Int, clock: Int) -> Bool {
-  -widest_instant < at <= widest_instant and @clock_at(at - 1) < clock < @clock_at(at)
-}
-
-proof fn one_jump_skips_a_time(zone: Zone, a: Int, b: Int, clock: Int) {
-  claim if zone.jumps_over(a, clock) and zone.jumps_over(b, clock) { a == b }
-
-  if zone.summer is some(daylight) and zone.jumps_over(a, clock) and zone.jumps_over(b, clock) {
-    summer.like_switches_are_far_apart(daylight.schedule, a, b)
-  }
-}
-
-// Whether any pause ends before the date that the clocks show at `from`, or begins after that at
-// `to`.
-internal spec fn Zone.is_clear_of_pause(self, alarm: Alarm, from: Instant, to: Instant) -> Bool {
-  pause = alarm.pause else return true
-  day_number(pause.last) < day_containing(@clock_at(from))
-    or day_number(pause.first) > day_containing(@clock_at(to))
-}
-
-// Any 80 days outside the pause have a ring, whatever the clocks skip, so a search never has far to
-// go.
-internal proof fn rings_are_never_far_apart(zone: Zone, alarm: Alarm, from: Instant, to: Instant) {
-  require to - from >= 80 * 86_400, zone.is_clear_of_pause(alarm, from, to)
-
-  claim any ring: Ring { zone.calls_for(alarm, ring) and from < ring.at <= to }
-
-  // These are too far apart for one jump to skip both, and too close for two jumps to.
-  spec one = alarms.due_soon(alarm, day_containing(from) + 3)
-  spec other = alarms.due_soon(alarm, day_number(date_of(one)) + 3)
-  if zone.resolve(one) is :gap(a)
-      and zone.resolve(other) is :gap(b)
-      and zone.summer is some(daylight) {
-    summer.like_switches_are_far_apart(daylight.schedule, a.at, b.at)
-  }
-
-  a_time_that_is_shown_rings(zone, alarm, one)
-  a_time_that_is_shown_rings(zone, alarm, other)
-}
-
-proof fn a_time_that_is_shown_rings(zone: Zone, alarm: Alarm, due: LocalTime) {
-  require alarms.is_due(alarm, due), to_seconds(due).abs() <= last_instant - offset_limit
-
-  claim zone.resolve(due) is :gap(_)
-    or any ring: Ring { zone.calls_for(alarm, ring) and ring.due == due }
-
-  if zone.resolve(due) is :unique(at) {
-    prove zone.calls_for(alarm, Ring { at, due, is_moved: false })
-  }
-
-  if zone.resolve(due) is :repeated(earlier, later) {
-    spec at = if alarm.if_repeated is :second { later } else { earlier }
-    prove zone.calls_for(alarm, Ring { at, due, is_moved: false })
-  }
 }
