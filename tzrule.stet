@@ -16,11 +16,14 @@ import ./src/calendar { day_containing }
 import ./src/date_rule { DateRule }
 import ./src/local_time { date_of, day_number, to_seconds }
 import ./src/notation
-import ./src/summer { Change, Schedule, WideInstant, widest_instant }
+import ./src/summer { Change, Schedule, WideInstant, offset_limit, widest_instant }
+
+const first_instant = -(1 << 62)
+const last_instant = 1 << 62
 
 // Seconds since the start of 1970 in UTC, without leap seconds, as Moment.seconds() returns. The
-// range is about 146 billion years each way, which leaves room in an Int to add any offset.
-pub type Instant = Int where -(1 << 62) <= it <= 1 << 62
+// range is ±2^62, or about 146 billion years, which leaves room in an Int to add any offset.
+pub type Instant = Int where first_instant <= it <= last_instant
 
 pub type LocalTime = local_time.LocalTime
 pub type LocalDate = local_time.LocalDate
@@ -123,8 +126,12 @@ pub fn Zone.resolve(self, local: LocalTime) -> Resolution {
     result.instants().has(instant) == (@clock_at(instant) == shown)
   }
 
+  // That says nothing of a number outside WideInstant's range, so this rules out giving one.
   claim every instant in result.instants() { @clock_at(instant) == shown }
+
+  // The widest offset is spelled out here as a check on `offset_limit`.
   claim every instant in result.instants() { (instant - shown).abs() < 26 * 3600 }
+
   claim if result is :repeated(earlier, later) { earlier < later }
 
   // A gap's transition is a real one, and takes the clocks past this time.

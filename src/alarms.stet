@@ -119,8 +119,12 @@ fn Days.without_repeats(self) -> Days {
   :weekdays([0, 1, 2, 3, 4, 5, 6].filter(weekday => weekdays.has(weekday)))
 }
 
-// The number of a day. This reaches well past the first and last instants.
-pub type DueDay = Int where -54_000_000_000_000 <= it <= 54_000_000_000_000
+// No search for a ring gets this far from day 0, so each counts down the days that are left to it.
+// The first and last instants are about 53.4 trillion days away, and ClockSeconds ends at 54.4.
+pub const widest_search_day = 54_000_000_000_000
+
+// The number of a day that a search may look at.
+pub type SearchDay = Int where -widest_search_day <= it <= widest_search_day
 
 // Whether the day with this number is within the pause.
 pub fn covers(pause: Pause, day: Int) -> Bool {
@@ -129,7 +133,7 @@ pub fn covers(pause: Pause, day: Int) -> Bool {
 
 // Returns when the alarm is due on the day with this number, or none if it's paused then or that
 // isn't one of its days.
-pub fn due_on(alarm: Alarm, day: DueDay) -> LocalTime? {
+pub fn due_on(alarm: Alarm, day: SearchDay) -> LocalTime? {
   claim if result is some(due) { is_due(alarm, due) and day_number(date_of(due)) == day }
   claim every local: LocalTime {
     if is_due(alarm, local) and day_number(date_of(local)) == day { result == local }
@@ -196,7 +200,7 @@ spec fn due_in(alarm: Alarm, year: Year, month: Month) -> LocalTime {
 }
 
 // Returns a time that the alarm is set for in the five weeks from this day.
-pub spec fn due_soon(alarm: Alarm, day: DueDay) -> LocalTime {
+pub spec fn due_soon(alarm: Alarm, day: SearchDay) -> LocalTime {
   claim is_set_for(alarm, result) and day <= day_number(date_of(result)) < day + 35
 
   year = calendar.year_of(day)

@@ -31,7 +31,7 @@ fn Zone.transition_at(self, at: Int) -> Transition {
 fn Zone.jump_over(self, clock: Int, from: WideInstant, to: WideInstant) -> Transition {
   // No two offsets are further apart than this. The guards below need it as a plain `require`, or a
   // user's `must not panic` rejects them.
-  require from < to < from + 52 * 3600
+  require from < to < from + 2 * offset_limit
 
   proved require @clock_at(from) < clock < @clock_at(to)
   proved require every instant in from..=to { @clock_at(instant) != clock }

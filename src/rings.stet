@@ -10,12 +10,6 @@ pub data Ring {
   is_moved: Bool,
 }
 
-const first_instant = -(1 << 62)
-const last_instant = 1 << 62
-
-// No offset is as large as this, so every ring is nearer than this to its due time, read as UTC.
-const offset_limit = 26 * 3600
-
 // Returns the first ring strictly after this instant, or none if there are no more within the range
 // of instants.
 pub fn Zone.next_ring(self, alarm: Alarm, after: Instant) -> Ring? {
@@ -26,8 +20,9 @@ pub fn Zone.next_ring(self, alarm: Alarm, after: Instant) -> Ring? {
 
   claim terminates
 
-  // The clocks can change by more than a day, so a later day's ring may come sooner. The search
-  // goes on until none could. Of rings at the same instant, it keeps the last that it meets.
+  // Every ring is nearer than `offset_limit` to its due time, read as UTC. The clocks can change by
+  // more than a day, so a later day's ring may come sooner. The search goes on until none could. Of
+  // rings at the same instant, it keeps the last that it meets.
   var found: Ring? = none
   var day = day_containing(after - offset_limit)
   while day <= day_containing((found?.at else last_instant) + offset_limit) {
@@ -41,7 +36,7 @@ pub fn Zone.next_ring(self, alarm: Alarm, after: Instant) -> Ring? {
       }
     }
 
-    decreases 55_000_000_000_000 - day
+    decreases alarms.widest_search_day - day
 
     if @rings_due_on(alarm, day).first_where(ring => ring.at > after) is some(ring) {
       if ring.at <= (found?.at else last_instant) { found = ring }
@@ -79,7 +74,7 @@ pub fn Zone.last_ring(self, alarm: Alarm, until: Instant) -> Ring? {
       }
     }
 
-    decreases 55_000_000_000_000 + day
+    decreases alarms.widest_search_day + day
 
     if @rings_due_on(alarm, day).last_where(ring => ring.at <= until) is some(ring) {
       if found is not some(latest) or ring.at > latest.at { found = ring }
@@ -127,7 +122,7 @@ pub Rings is Iterator {
 }
 
 // Returns the rings for one day's due time, whether or not another day's fall at the same instants.
-fn Zone.rings_due_on(self, alarm: Alarm, day: alarms.DueDay) -> List<Ring> {
+fn Zone.rings_due_on(self, alarm: Alarm, day: alarms.SearchDay) -> List<Ring> {
   claim every ring in result { @calls_for(alarm, ring) and ring.due_day() == day }
   claim every ring: Ring {
     if @calls_for(alarm, ring) and ring.due_day() == day { result.has(ring) }

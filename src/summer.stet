@@ -4,8 +4,11 @@ import ./calendar { WideYear, day_containing, first_of_year, seconds_per_day, ye
 import ./date_rule { DateRule }
 import ./local_time { LocalTime, Year, to_seconds }
 
-// A line can write up to 24:59:59 either way, and summer time may add an hour to that.
-pub type OffsetSeconds = Int where -26 * 3600 < it < 26 * 3600
+// No offset is as large as this. A line can write up to 24:59:59 either way, and summer time may
+// add an hour to that.
+pub const offset_limit = 26 * 3600
+
+pub type OffsetSeconds = Int where -offset_limit < it < offset_limit
 
 // Seconds from midnight, up to 167:59:59 either way.
 pub type ChangeTime = Int where -168 * 3600 < it < 168 * 3600
