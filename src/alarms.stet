@@ -1,4 +1,7 @@
 // Alarms, and the local times at which they're due.
+//
+// An alarm is "set for" its time of day on each of its chosen days, whether or not it's paused.
+// It's "due" only at those of these times that are outside its pause.
 
 import ./calendar { Month, days_in_month, seconds_per_day }
 import ./date_rule { DateRule }
@@ -58,7 +61,9 @@ pub fn Alarm.of(
     (alarm.hour, alarm.minute, alarm.second) == (hour, minute, second)
       and (alarm.if_skipped, alarm.if_repeated) == (if_skipped, if_repeated)
       and alarm.pause is none
-      and every date: LocalTime { includes(alarm.days, date) == includes(days, date) }
+      and every local: LocalTime {
+        is_on_chosen_day(alarm.days, local) == is_on_chosen_day(days, local)
+      }
   }
 
   claim terminates
@@ -127,7 +132,7 @@ pub const widest_search_day = 54_000_000_000_000
 pub type SearchDay = Int where -widest_search_day <= it <= widest_search_day
 
 // Whether the day with this number is within the pause.
-pub fn covers(pause: Pause, day: Int) -> Bool {
+pub fn pause_has_day(pause: Pause, day: Int) -> Bool {
   day_number(pause.first) <= day <= day_number(pause.last)
 }
 
@@ -155,7 +160,7 @@ pub fn due_on(alarm: Alarm, day: SearchDay) -> LocalTime? {
   }
 
   if not is_chosen { return none }
-  if alarm.pause is some(pause) and covers(pause, day) { none } else { due }
+  if alarm.pause is some(pause) and pause_has_day(pause, day) { none } else { due }
 }
 
 // Whether the alarm is due when a calendar and a clock show this.
@@ -170,22 +175,23 @@ pub spec fn is_due(alarm: Alarm, local: LocalTime) -> Bool {
 // Whether the alarm would be due then, if it had no pause.
 spec fn is_set_for(alarm: Alarm, local: LocalTime) -> Bool {
   (local.hour, local.minute, local.second) == (alarm.hour, alarm.minute, alarm.second)
-    and includes(alarm.days, local)
+    and is_on_chosen_day(alarm.days, local)
 }
 
-spec fn includes(days: Days, date: LocalTime) -> Bool {
-  days_left = days_in_month(date.year, date.month) - date.day
+// Whether the time's date is one of these days.
+spec fn is_on_chosen_day(days: Days, local: LocalTime) -> Bool {
+  days_left = days_in_month(local.year, local.month) - local.day
   match days {
-    :weekdays(weekdays) => weekdays.has(date.weekday())
-    :day_of_month(day) => date.day == day or (date.day < day and days_left == 0)
-    :weekday_of_month(5, weekday) => date.weekday() == weekday and days_left < 7
+    :weekdays(weekdays) => weekdays.has(local.weekday())
+    :day_of_month(day) => local.day == day or (local.day < day and days_left == 0)
+    :weekday_of_month(5, weekday) => local.weekday() == weekday and days_left < 7
     :weekday_of_month(week, weekday) =>
-      date.weekday() == weekday and 7 * (week - 1) < date.day <= 7 * week
+      local.weekday() == weekday and 7 * (week - 1) < local.day <= 7 * week
   }
 }
 
 // Returns a time that the alarm is set for in this month.
-spec fn due_in(alarm: Alarm, year: Year, month: Month) -> LocalTime {
+spec fn time_set_in_month(alarm: Alarm, year: Year, month: Month) -> LocalTime {
   claim is_set_for(alarm, result)
 
   first = calendar.first_of_month(year, month)
@@ -200,14 +206,18 @@ spec fn due_in(alarm: Alarm, year: Year, month: Month) -> LocalTime {
 }
 
 // Returns a time that the alarm is set for in the five weeks from this day.
-pub spec fn due_soon(alarm: Alarm, day: SearchDay) -> LocalTime {
+pub spec fn time_set_soon(alarm: Alarm, day: SearchDay) -> LocalTime {
   claim is_set_for(alarm, result) and day <= day_number(date_of(result)) < day + 35
 
   year = calendar.year_of(day)
   month = calendar.month_of(year, day)
-  this_month = due_in(alarm, year, month)
+  this_month = time_set_in_month(alarm, year, month)
   if day_number(date_of(this_month)) >= day { return this_month }
 
   proof calendar.months_follow_each_other(year, month)
-  if month == 12 { due_in(alarm, year + 1, 1) } else { due_in(alarm, year, month + 1) }
+  if month == 12 {
+    time_set_in_month(alarm, year + 1, 1)
+  } else {
+    time_set_in_month(alarm, year, month + 1)
+  }
 }

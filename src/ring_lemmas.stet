@@ -27,8 +27,8 @@ internal proof fn rings_are_never_far_apart(zone: Zone, alarm: Alarm, from: Inst
   claim any ring: Ring { zone.calls_for(alarm, ring) and from < ring.at <= to }
 
   // These are too far apart for one jump to skip both, and too close for two jumps to.
-  spec one = alarms.due_soon(alarm, day_containing(from) + 3)
-  spec other = alarms.due_soon(alarm, day_number(date_of(one)) + 3)
+  spec one = alarms.time_set_soon(alarm, day_containing(from) + 3)
+  spec other = alarms.time_set_soon(alarm, day_number(date_of(one)) + 3)
   if zone.resolve(one) is :gap(a)
       and zone.resolve(other) is :gap(b)
       and zone.summer is some(daylight) {

@@ -43,7 +43,10 @@ pub fn Zone.next_ring(self, alarm: Alarm, after: Instant) -> Ring? {
     }
 
     // A pause may last for billions of years, so it's passed in one step.
-    if alarm.pause is some(pause) and alarms.covers(pause, day) { day = day_number(pause.last) }
+    if alarm.pause is some(pause) and alarms.pause_has_day(pause, day) {
+      day = day_number(pause.last)
+    }
+
     day += 1
   }
 
@@ -80,7 +83,10 @@ pub fn Zone.last_ring(self, alarm: Alarm, until: Instant) -> Ring? {
       if found is not some(latest) or ring.at > latest.at { found = ring }
     }
 
-    if alarm.pause is some(pause) and alarms.covers(pause, day) { day = day_number(pause.first) }
+    if alarm.pause is some(pause) and alarms.pause_has_day(pause, day) {
+      day = day_number(pause.first)
+    }
+
     day -= 1
   }
 
