@@ -1,3 +1,5 @@
+import ./tests/helpers { refusal }
+
 fn standard_of(line: Str) -> (Text, Int) {
   standard = parse(line).standard
   (standard.name, standard.seconds_east)
@@ -43,11 +45,6 @@ test "a line can give the summer offset, the times and days of the year" {
       end: Change { date: :day_of_year(0), time: 604_799, offset_before: 39_600 },
     },
   }
-}
-
-fn refusal(line: Str) -> (Problem, Int)? {
-  _ = parse(line) catch e { return (e.problem, e.position) }
-  none
 }
 
 test "a bad name is refused" {

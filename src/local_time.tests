@@ -1,4 +1,5 @@
 import time
+import ../tests/helpers { SecondOfDay }
 
 fn shown(seconds: ClockSeconds) -> Text { "{from_seconds(seconds)}" }
 
@@ -35,8 +36,6 @@ test "a part of the time that's left out is 0" {
   expect LocalTime.of(2027, 1, 7) == LocalTime.of(2027, 1, 7, 0, 0, 0)
   expect LocalTime.of(2027, 1, 7) == LocalTime { year: 2027, month: 1, day: 7 }
 }
-
-type SecondOfDay = Int where 0 <= it < 86_400
 
 test "a count of seconds is split as std splits it" (day: time.DayNumber, second: SecondOfDay) {
   moment = Moment.from_seconds(day * 86_400 + second)

@@ -3,9 +3,8 @@
 
 import time { Date }
 import tzrule { LocalTime, Offset, Resolution, Transition }
+import ./helpers { ModelYear }
 import ./lines { Change, Day, Line, Standard, Summer }
-
-type Year = Int where 4 <= it <= 9995
 
 fn summer_west(line: Line) -> Int {
   summer = line.summer else return line.standard.west
@@ -64,7 +63,7 @@ fn is_summer(summers: [(Int, Int)], instant: Int) -> Bool {
   summers.any(((start, end)) => start <= instant < end)
 }
 
-fn check(line: Line, year: Year) {
+fn check(line: Line, year: ModelYear) {
   zone = tzrule.parse(line.write())
   utc = tzrule.parse("UTC0")
   summers = summers_around(line, year)
@@ -95,11 +94,15 @@ fn check(line: Line, year: Year) {
   }
 }
 
-test "any line with summer agrees with the model" (standard: Standard, summer: Summer, year: Year) {
+test "any line with summer agrees with the model" (
+  standard: Standard,
+  summer: Summer,
+  year: ModelYear,
+) {
   check(Line { standard, summer }, year)
 }
 
-test "any line without summer agrees with the model" (standard: Standard, year: Year) {
+test "any line without summer agrees with the model" (standard: Standard, year: ModelYear) {
   check(Line { standard, summer: none }, year)
 }
 
@@ -120,7 +123,11 @@ test "the model reaches its last year" {
 
 // The model stops at the year 9995, but the calendar repeats every 400 years. This many cycles
 // reaches the outermost years, whose instants can't be passed to `to_local` or `offset_at`.
-test "any line repeats in the outermost years" (standard: Standard, summer: Summer, year: Year) {
+test "any line repeats in the outermost years" (
+  standard: Standard,
+  summer: Summer,
+  year: ModelYear,
+) {
   zone = tzrule.parse(Line { standard, summer }.write())
   utc = tzrule.parse("UTC0")
   cycles = each(-375_000_000, 374_999_975)

@@ -1,5 +1,5 @@
 import tzrule
-import ./helpers { at, new_york, sydney, widest_offset }
+import ./helpers { at, dublin, new_york, sydney, widest_offset }
 
 fn clock(line: Str, utc: Str) -> Text {
   zone = tzrule.parse(line)
@@ -20,10 +20,10 @@ test clock {
 }
 
 test "Ireland's second name is its winter time" {
-  dublin = tzrule.parse("IST-1GMT0,M10.5.0,M3.5.0/1")
-  expect dublin.offset_at(at("2027-01-07 12:00:00"))
+  zone = tzrule.parse(dublin)
+  expect zone.offset_at(at("2027-01-07 12:00:00"))
     == tzrule.Offset { name: "GMT", seconds_east: 0, is_summer: true }
-  expect dublin.offset_at(at("2027-07-07 12:00:00"))
+  expect zone.offset_at(at("2027-07-07 12:00:00"))
     == tzrule.Offset { name: "IST", seconds_east: 3600, is_summer: false }
 }
 

@@ -2,7 +2,8 @@
 // left to right, so they could share a mistake. The judge here cuts a line into whole parts
 // instead.
 
-import tzrule { ParseError, Problem }
+import tzrule { Problem }
+import ./helpers { refusal }
 import ./lines { Line, Part, Standard, Summer, joined }
 
 fn is_number(text: [u8], low: Int, high: Int, width: Int) -> Bool {
@@ -64,11 +65,6 @@ fn is_line(text: Str) -> Bool {
       )
     else => false
   }
-}
-
-fn refusal(text: Str) -> ParseError? {
-  _ = tzrule.parse(text) catch error { return error }
-  none
 }
 
 // The text is on both sides so that a failure shows it.
@@ -196,8 +192,8 @@ test "a wrong part of any line is reported, and where it starts" (line: Line, ex
     before = joined(parts[..index])
     for wrong in wrong_forms(problem, excess) {
       text = "{before}{wrong}{joined(parts[index + 1..])}"
-      expect refusal(text) == ParseError { problem, position: before.size }
-      expect refusal(" \t{text}") == ParseError { problem, position: before.size + 2 }
+      expect refusal(text) == (problem, before.size)
+      expect refusal(" \t{text}") == (problem, before.size + 2)
     }
   }
 }
@@ -205,6 +201,6 @@ test "a wrong part of any line is reported, and where it starts" (line: Line, ex
 test "any line that stops before one of its dates is refused" (standard: Standard, summer: Summer) {
   text = Line { standard, summer }.write()
   for short in [text.cut(',').0, text.cut_last(',').0] {
-    expect refusal(short) == ParseError { problem: :missing_date, position: short.size }
+    expect refusal(short) == (:missing_date, short.size)
   }
 }

@@ -1,5 +1,5 @@
 import tzrule { Instant, LocalTime }
-import ./helpers { at, new_york, sydney }
+import ./helpers { at, dublin, new_york, sydney }
 
 // Describes a local time's resolution, with the instants in UTC.
 fn resolved(line: Str, local: Str) -> Text {
@@ -42,7 +42,6 @@ test "a gap can itself cross the new year" {
 }
 
 test "if the second offset is behind the first, its start repeats and its end skips" {
-  dublin = "IST-1GMT0,M10.5.0,M3.5.0/1"
   expect resolved(dublin, "2027-10-31 01:30:00") == "2027-10-31 00:30:00 and 2027-10-31 01:30:00"
   expect resolved(dublin, "2027-03-28 01:30:00") == "gap at 2027-03-28 01:00:00, GMT to IST"
 }

@@ -3,12 +3,10 @@
 
 import time { Date }
 import tzrule { Alarm, Days, IfRepeated, IfSkipped, Instant, LocalTime, Ring, Zone }
-import ./helpers { new_york }
+import ./helpers { ModelYear, SecondOfDay, date_line, dublin, new_york }
 import ./lines { Line, Standard, Summer, Week, Weekday }
 
-type Year = Int where 4 <= it <= 9995
 type DayOfMonth = Int where 1 <= it <= 31
-type SecondOfDay = Int where 0 <= it < 86_400
 type Weekdays = List<Weekday> where 1 <= it.size <= 10
 type Dates = daily | weekly(Weekdays) | monthly(DayOfMonth) | in_week(Week, Weekday)
 
@@ -124,7 +122,7 @@ fn check_around(zone: Zone, setting: Setting, instant: Int, holiday: Holiday? = 
 
 // Tries the setting around each of the year's changes, and also at the times on either side of
 // where the change's gap or repeat begins and ends.
-fn check_changes(zone: Zone, setting: Setting, year: Year, holiday: Holiday? = none) {
+fn check_changes(zone: Zone, setting: Setting, year: ModelYear, holiday: Holiday? = none) {
   for change in zone.transitions(year) {
     edges = [change.before, change.after].map(offset => change.at + offset.seconds_east)
     for clock in edges.flat_map(edge => [edge - 1, edge]) + [setting.time] {
@@ -136,7 +134,7 @@ fn check_changes(zone: Zone, setting: Setting, year: Year, holiday: Holiday? = n
 test "any alarm agrees with the model on any day" (
   line: Line,
   setting: Setting,
-  year: Year,
+  year: ModelYear,
   day: lines.DayOfYear,
 ) {
   instant = (Date { year, month: 1, day: 1 }.day_number() + day) * 86_400
@@ -147,15 +145,15 @@ test "any alarm agrees with the model as the clocks change" (
   standard: Standard,
   summer: Summer,
   setting: Setting,
-  year: Year,
+  year: ModelYear,
 ) {
   check_changes(tzrule.parse(Line { standard, summer }.write()), setting, year)
 }
 
 const awkward_lines: List<Text> = [
   new_york,
-  "IST-1GMT0,M10.5.0,M3.5.0/1",            // Its start sets the clocks back.
-  "<-10>10<+14>-14,J364/0,J60/0",          // It skips one day, and repeats another.
+  dublin,
+  date_line,
   "AAA24:59:59BBB-24:59:59,J1/-1,J31/12",  // The widest change, across the ends of months.
   "AAA0BBB,J1/2,J1/3:10",                  // Summer is shorter than its shift.
   "AAA20BBB-20,J100/0,J102/12",            // So is this one, by most of a day.
@@ -226,7 +224,7 @@ test "the clocks may change at the very ends of the range" {
 test "any paused alarm agrees with the model on any day" (
   line: Line,
   setting: Setting,
-  year: Year,
+  year: ModelYear,
   day: lines.DayOfYear,
   holiday: Holiday,
 ) {
@@ -238,7 +236,7 @@ test "any paused alarm agrees with the model as the clocks change" (
   standard: Standard,
   summer: Summer,
   setting: Setting,
-  year: Year,
+  year: ModelYear,
   holiday: Holiday,
 ) {
   check_changes(tzrule.parse(Line { standard, summer }.write()), setting, year, holiday)

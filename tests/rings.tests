@@ -1,11 +1,8 @@
 import tzrule { Alarm, Days, IfRepeated, IfSkipped, Ring }
-import ./helpers { at, new_york, widest_offset }
+import ./helpers { at, date_line, new_york, widest_offset }
 
 const lord_howe = "<+1030>-10:30<+11>-11,M10.1.0,M4.1.0"
 const greenland = "<-02>2<-01>,M3.5.0/-1,M10.5.0/0"
-
-// Skips all of 30 December.
-const date_line = "<-10>10<+14>-14,J364/0,J60/0"
 
 fn alarm_on(
   days: Days,
