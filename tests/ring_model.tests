@@ -37,7 +37,7 @@ fn Holiday.dates(self, instant: Int) -> List<Date> {
 }
 
 // Pauses the alarm on these dates, if there are any.
-fn paused_on(alarm: Alarm, dates: [Date], years_later: Int = 0) -> Alarm {
+fn paused_over(alarm: Alarm, dates: [Date], years_later: Int = 0) -> Alarm {
   typed = dates.map(date => (date.year + years_later, Int(date.month), Int(date.day)))
   if typed.is_empty() { return alarm }
   alarm.with_pause(typed[0], typed[typed.size - 1]) else panic("a valid pause was refused")
@@ -57,14 +57,18 @@ fn Dates.in_month(self, year: Int, month: Int) -> List<Date> {
   }
 }
 
-fn Setting.rings_for(self, zone: Zone, date: Date, jumps: [tzrule.Transition]) -> List<Ring> {
+fn Setting.rings_for(
+  self,
+  zone: Zone,
+  date: Date,
+  jumps: [tzrule.Transition],
+  offsets: Set<Int>,
+) -> List<Ring> {
   clock = date.day_number() * 86_400 + @time
   due = LocalTime.of(date.year, date.month, date.day, @time / 3600, @time / 60 % 60, @time % 60)
     else panic("std gave a date that doesn't exist")
 
-  offsets = jumps.flat_map(jump => [jump.before, jump.after]) + [copy zone.offset_at(clock)]
-  var shown = offsets.map(offset => clock - offset.seconds_east).sorted()
-  shown.dedup()
+  var shown = offsets.map(offset => clock - offset).sorted()
   shown.retain(at => zone.to_local(at) == due)
   if shown.size == 2 and @if_repeated is :first { shown.remove(1) }
   if shown.size == 2 and @if_repeated is :second { shown.remove(0) }
@@ -86,6 +90,8 @@ fn Setting.rings_for(self, zone: Zone, date: Date, jumps: [tzrule.Transition]) -
 fn Setting.series_around(self, zone: Zone, instant: Int, paused: [Date]) -> List<Ring> {
   today = time.date(Moment.from_seconds(instant))
   jumps = [today.year - 1, today.year, today.year + 1].flat_map(year => zone.transitions(year))
+  in_use = jumps.flat_map(jump => [jump.before, jump.after]) + [copy zone.offset_at(instant)]
+  offsets = Set.of(in_use.map(offset => Int(offset.seconds_east)))
   this_month = today.year * 12 + today.month - 1
   reach = if paused.is_empty() { 3 } else { 6 }
 
@@ -94,7 +100,7 @@ fn Setting.series_around(self, zone: Zone, instant: Int, paused: [Date]) -> List
   for month in this_month - reach..=this_month + reach {
     for date in @dates.in_month(month / 12, month % 12 + 1) {
       if paused.has(date) { continue }
-      for ring in @rings_for(zone, date, jumps) { by_instant[ring.at] = ring }
+      for ring in @rings_for(zone, date, jumps, offsets) { by_instant[ring.at] = ring }
     }
   }
 
@@ -104,7 +110,7 @@ fn Setting.series_around(self, zone: Zone, instant: Int, paused: [Date]) -> List
 // Asks from this instant, and from either side of each ring in the four days before and after it.
 fn check_around(zone: Zone, setting: Setting, instant: Int, holiday: Holiday? = none) {
   paused = holiday?.dates(instant) else []
-  alarm = paused_on(setting.alarm(), paused)
+  alarm = paused_over(setting.alarm(), paused)
   series = setting.series_around(zone, instant, paused)
   near = series.filter(ring => (ring.at - instant).abs() < 4 * 86_400)
   moments = near.flat_map(ring => [ring.at - 1, ring.at]) + [instant - 1, instant]
@@ -131,23 +137,34 @@ fn check_changes(zone: Zone, setting: Setting, year: ModelYear, holiday: Holiday
   }
 }
 
-test "any alarm agrees with the model on any day" (
+// Each choice of an `each` gets its own full share of drawn cases, where a drawn `Holiday?` would
+// split one share between paused and unpaused alarms.
+test "any alarm, paused or not, agrees with the model on any day" (
   line: Line,
   setting: Setting,
   year: ModelYear,
   day: lines.DayOfYear,
+  holiday: Holiday,
 ) {
   instant = (Date { year, month: 1, day: 1 }.day_number() + day) * 86_400
-  check_around(tzrule.parse(line.write()), setting, instant)
+  check_around(tzrule.parse(line.write()), setting, instant, each(none, holiday))
 }
 
-test "any alarm agrees with the model as the clocks change" (
-  standard: Standard,
-  summer: Summer,
-  setting: Setting,
-  year: ModelYear,
-) {
-  check_changes(tzrule.parse(Line { standard, summer }.write()), setting, year)
+// An alarm in some year of a zone that has summer time.
+data SummerCase { standard: Standard, summer: Summer, setting: Setting, year: ModelYear }
+
+fn check_summer(case: SummerCase, holiday: Holiday?) {
+  line = Line { standard: case.standard, summer: case.summer }
+  check_changes(tzrule.parse(line.write()), case.setting, case.year, holiday)
+}
+
+// Each of these uses up a test's budget of work, so as one test they'd draw half as many cases.
+test "any alarm agrees with the model as the clocks change" (case: SummerCase) {
+  check_summer(case, none)
+}
+
+test "any pause agrees with the model as the clocks change" (case: SummerCase, holiday: Holiday) {
+  check_summer(case, holiday)
 }
 
 const awkward_lines: List<Text> = [
@@ -183,7 +200,7 @@ fn check_end(zone: Zone, setting: Setting, end: Int, holiday: Holiday? = none) {
     is_moved: ring.is_moved,
   })
 
-  alarm = paused_on(setting.alarm(), paused, 400 * cycles)
+  alarm = paused_over(setting.alarm(), paused, 400 * cycles)
   inside = end - end.sign() * 4 * 86_400
   for moment in [end, end - end.sign(), inside] {
     expect zone.next_ring(alarm, moment) == series.first_where(ring => ring.at > moment)
@@ -195,8 +212,12 @@ fn check_end(zone: Zone, setting: Setting, end: Int, holiday: Holiday? = none) {
     == series.filter(ring => after < ring.at <= until)
 }
 
-test "any alarm agrees with the model at the ends of the range" (line: Line, setting: Setting) {
-  check_end(tzrule.parse(line.write()), setting, each(-(1 << 62), 1 << 62))
+test "any alarm, paused or not, agrees with the model at the ends of the range" (
+  line: Line,
+  setting: Setting,
+  holiday: Holiday,
+) {
+  check_end(tzrule.parse(line.write()), setting, each(-(1 << 62), 1 << 62), each(none, holiday))
 }
 
 test "the clocks may change at the very ends of the range" {
@@ -219,35 +240,6 @@ test "the clocks may change at the very ends of the range" {
   }
 
   check_end(zone, setting, end)
-}
-
-test "any paused alarm agrees with the model on any day" (
-  line: Line,
-  setting: Setting,
-  year: ModelYear,
-  day: lines.DayOfYear,
-  holiday: Holiday,
-) {
-  instant = (Date { year, month: 1, day: 1 }.day_number() + day) * 86_400
-  check_around(tzrule.parse(line.write()), setting, instant, holiday)
-}
-
-test "any paused alarm agrees with the model as the clocks change" (
-  standard: Standard,
-  summer: Summer,
-  setting: Setting,
-  year: ModelYear,
-  holiday: Holiday,
-) {
-  check_changes(tzrule.parse(Line { standard, summer }.write()), setting, year, holiday)
-}
-
-test "any paused alarm agrees with the model at the ends of the range" (
-  line: Line,
-  setting: Setting,
-  holiday: Holiday,
-) {
-  check_end(tzrule.parse(line.write()), setting, each(-(1 << 62), 1 << 62), holiday)
 }
 
 test "a pause may begin or end on any date near a change in the most awkward zones" {
