@@ -63,7 +63,7 @@ fn is_summer(summers: [(Int, Int)], instant: Int) -> Bool {
   summers.any(((start, end)) => start <= instant < end)
 }
 
-fn check(line: Line, year: ModelYear) {
+fn check_against_model(line: Line, year: ModelYear) {
   zone = tzrule.parse(line.write())
   utc = tzrule.parse("UTC0")
   summers = summers_around(line, year)
@@ -99,11 +99,11 @@ test "any line with summer agrees with the model" (
   summer: Summer,
   year: ModelYear,
 ) {
-  check(Line { standard, summer }, year)
+  check_against_model(Line { standard, summer }, year)
 }
 
 test "any line without summer agrees with the model" (standard: Standard, year: ModelYear) {
-  check(Line { standard, summer: none }, year)
+  check_against_model(Line { standard, summer: none }, year)
 }
 
 test "whitespace around any line changes nothing" (line: Line) {
@@ -118,7 +118,7 @@ test "whitespace around any line changes nothing" (line: Line) {
 test "the model reaches its last year" {
   start = Change { day: :counted(each(3, 365)), time: none }
   end = Change { day: each(Day.weekday(1, 1, 0), :counted(365)), time: none }
-  check(Line { standard: Standard { west: 0 }, summer: Summer { start, end } }, 9995)
+  check_against_model(Line { standard: Standard { west: 0 }, summer: Summer { start, end } }, 9995)
 }
 
 // The model stops at the year 9995, but the calendar repeats every 400 years. This many cycles
@@ -157,5 +157,5 @@ test "changes around the new year agree with the model" {
   start = Change { day: days[each(0..4)], time: hours[each(0..4)] * 3600 }
   end = Change { day: days[each(0..4)], time: hours[each(0..4)] * 3600 }
   standard = Standard { west: each(-24, 5) * 3600 }
-  check(Line { standard, summer: Summer { start, end } }, each(2023, 2025))
+  check_against_model(Line { standard, summer: Summer { start, end } }, each(2023, 2025))
 }

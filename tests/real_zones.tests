@@ -8,7 +8,7 @@ const real_zones: [u8] = embed "real_zones.txt"
 // seconds, and the widest times.
 const other_zones: [u8] = embed "other_zones.txt"
 
-fn check(reference: [u8], line_count: Int) {
+fn check_against_zdump(reference: [u8], line_count: Int) {
   expected = reference.utf8_lossy()
   var lines = Set<Text>()
   for row in expected.lines() { lines.add(row.cut(' ').0) }
@@ -26,6 +26,10 @@ fn check(reference: [u8], line_count: Int) {
   expect rows == expected
 }
 
-test "every real line with summer time agrees with the C library" { check(real_zones, 32) }
+test "every real line with summer time agrees with the C library" {
+  check_against_zdump(real_zones, 32)
+}
 
-test "the forms that no real line has agree with the C library" { check(other_zones, 8) }
+test "the forms that no real line has agree with the C library" {
+  check_against_zdump(other_zones, 8)
+}

@@ -68,7 +68,7 @@ fn is_line(text: Str) -> Bool {
 }
 
 // The text is on both sides so that a failure shows it.
-fn check(text: Str) {
+fn check_against_judge(text: Str) {
   expect (text, refusal(text) is none) == (text, is_line(text))
 }
 
@@ -90,8 +90,8 @@ test "a line that's one character away from a sample is accepted only if it's va
   others: List<Text> = ["", "É", "−", "٥", "\u{a0}", "\u{feff}"]
   for at in 0..=sample.size {
     for added in ascii + others {
-      check(spliced(sample, at, 0, added))
-      check(spliced(sample, at, 1, added))
+      check_against_judge(spliced(sample, at, 0, added))
+      check_against_judge(spliced(sample, at, 1, added))
     }
   }
 }
@@ -99,7 +99,7 @@ test "a line that's one character away from a sample is accepted only if it's va
 test "a sample with any stretch cut out or doubled is accepted only if it's valid" {
   sample = samples[each(0..samples.size)]
   for from in 0..=sample.size {
-    for to in 0..=sample.size { check("{sample[..from]}{sample[to..]}") }
+    for to in 0..=sample.size { check_against_judge("{sample[..from]}{sample[to..]}") }
   }
 }
 
@@ -121,12 +121,14 @@ test "each number is accepted only within its range and its width" {
   )
 
   for number in 0..=400 {
-    for width in 1..=4 { check(pattern.replace("#", number.zero_pad(width))) }
+    for width in 1..=4 {
+      check_against_judge(pattern.replace("#", number.zero_pad(width)))
+    }
   }
 
   // These would be 1 if they wrapped at 32 or 64 bits.
-  check(pattern.replace("#", "4294967297"))
-  check(pattern.replace("#", "18446744073709551617"))
+  check_against_judge(pattern.replace("#", "4294967297"))
+  check_against_judge(pattern.replace("#", "18446744073709551617"))
 }
 
 const typed = "0123456789+-:,./<>JMAz \n"
@@ -139,7 +141,9 @@ test "any line with typos is accepted only if it's valid" (line: Line, typos: [T
   expect is_line(text)
   for typo in typos {
     added = if typo.adds is some(index) { typed[index..index + 1] } else { "" }
-    for at in 0..=text.size { check(spliced(text, at, Int(typo.removes), added)) }
+    for at in 0..=text.size {
+      check_against_judge(spliced(text, at, Int(typo.removes), added))
+    }
 
     // One is kept, so that the next typo is made in a line that already has it.
     text = spliced(text, Int(typo.at) % (text.size + 1), Int(typo.removes), added)

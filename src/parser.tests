@@ -1,4 +1,4 @@
-import ./tests/helpers { refusal }
+import ../tests/helpers { refusal }
 
 fn standard_of(line: Str) -> (Text, Int) {
   standard = parse(line).standard
