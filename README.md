@@ -1,7 +1,10 @@
 # tzrule
-A Stet package that reads a one-line time zone rule, such as `EST5EDT,M3.2.0,M11.1.0`, and gives its offsets and transitions for any year, and the instants at which a recurring alarm rings. It needs no zone database, and doesn't read the clock, files or the environment.
+A small device often knows its time zone only as one line, such as `EST5EDT,M3.2.0,M11.1.0`. This Stet package reads that line, and converts between instants and local times in any year. It also finds the instants at which a recurring alarm rings, even on the nights when the clocks change. It needs no zone database, and doesn't read the clock, files or the environment.
 
-Add it to a project with `stet add DIR local/tzrule`, where DIR is this folder. A program that begins with `must not panic` can make any of its calls, so long as it checks its own numbers.
+## Getting started
+Add the package to a project with `stet add DIR local/tzrule`, where DIR is this folder.
+
+This program reads New York's line and prints the time there now. It then asks when the clocks show 01:30 on the night that they go back.
 
 ```stet
 import local/tzrule { LocalTime }
@@ -26,6 +29,29 @@ fn main() {
 ```
 Its second line of output is `twice, at 1825565400 and 1825569000`. demo/main.stet is a longer example, which `stet run demo/main.stet` runs.
 
+## The notation
+A line is written as POSIX's `TZ` variable is, with RFC 8536's wider transition times:
+
+    name offset [name [offset] ,date[/time] ,date[/time]]
+
+| Part | Form |
+|-|-|
+| name | Three or more letters. In angle brackets it may have digits and signs too, as in `<+0530>`. |
+| offset | `[+-]hh[:mm[:ss]]`, up to 24:59:59, counted **westward**: `EST5` is UTC-5, and `JST-9` is UTC+9. Summer's is an hour ahead of standard time unless it's given. |
+| date | `Mm.w.d` is weekday d (0 is Sunday) in week w of month m, where week 5 is the last. `Jn` is day 1 to 365, never counting 29 February. A plain `n` is day 0 to 365, counting it. |
+| time | As an offset is written, up to 167:59:59 either way, on the clock as it was before the change. It's 02:00 unless it's given. |
+
+Only spaces, tabs, carriage returns and line feeds are ignored around a line. Any other whitespace there, such as a form feed, a vertical tab or a no-break space, is refused, and so is any inside it.
+
+A number may be padded with zeros to two digits, or three for a day of the year or a time's hour. That's stricter than C libraries are: `-0530`, `/0100` and `EST005` are refused, and not read as hours.
+
+That doesn't catch every missing colon. A time with no colon is a number of hours, and any up to 167 is allowed. So `/130` is 130 hours, which is over five days, and `/030` is 30 hours. For hours and minutes, write `/1:30` and `/0:30`.
+
+The first date starts summer time, and the second ends it. If the end comes first in the year, summer lasts until the next year's end. Summers that meet, as in `EST5EDT,0/0,J365/25`, give summer time all year. A summer name with no dates, such as a bare `EST5EDT`, is refused.
+
+## Zones and local times
+When the clocks change, they skip some local times or show them twice, and `resolve` says which. Before you pass any of these calls a number from outside, read "Avoiding panics in your own code" below.
+
 | Call | What it gives |
 |-|-|
 | `parse(line)` | A `Zone`, or it fails with a `ParseError` that has the `problem` and its byte `position`. |
@@ -35,34 +61,15 @@ Its second line of output is `twice, at 1825565400 and 1825569000`. demo/main.st
 | `zone.transitions(year)` | The changes in that year in UTC, earliest first. Each has `at`, `before` and `after`. |
 | `LocalTime.of(year, month, day, hour, minute, second)` | A `LocalTime`, or none if there's no such date or time. |
 | `local.weekday()` | Its day of the week, from 0 for Sunday to 6 for Saturday. |
+| `LocalDate.of(year, month, day)` | A `LocalDate`, or none if there's no such date. |
 
-An instant is a count of seconds since 1970 in UTC, without leap seconds. The calendar is always Gregorian, and the line's rule applies to every year, so it knows nothing of a place's history. To fit in 64 bits, an `Instant` is within ±2^62 (about 146 billion years), and a `Year` is within ±150 billion. Passing a number outside these panics in your code, so check one from outside with `Instant.of(n)`, `Year.of(n)` or `LocalTime.of`. Past the year ±146 billion, check an instant from `resolve` or `transitions` too, since it may be outside that range.
+An instant is a count of seconds since 1970 in UTC, without leap seconds. The calendar is always Gregorian, and the line's rule applies to every year, so the package knows nothing of a place's history.
 
-### Changing a local time
-Building a `LocalTime { … }` from its fields panics in your code if there's no such date or time. Changing a field can panic in the same way, as `local.month += 1` does on 31 January. So make a new one with `LocalTime.of`, and handle the none. The same goes for a `LocalDate`, with `LocalDate.of`.
-
-```stet
-import local/tzrule { LocalTime }
-
-fn a_month_later(local: LocalTime) -> LocalTime? {
-  (year, month) = if local.month < 12 { (local.year, local.month + 1) } else { (local.year + 1, 1) }
-  LocalTime.of(year, month, local.day, local.hour, local.minute, local.second)
-}
-
-fn main() {
-  for month in [1, 12] {
-    local = LocalTime.of(2027, month, 31, 6, 45) else continue
-    if a_month_later(local) is some(later) {
-      Console.print("Put off until {later}")
-    } else {
-      Console.print("The next month has no day {local.day}")
-    }
-  }
-}
-```
-It prints `The next month has no day 31` and `Put off until 2028-01-31 06:45:00`.
+The new year never moves the clocks by itself, as it can with glibc, which looks at one year in UTC at a time. So the two can differ on a line whose change falls outside its own year in UTC, or whose start and end swap places from one year to the next, as in `AAA0BBB,M3.2.0,J70/12`.
 
 ## Alarms
+An alarm is a time of day that recurs on the days that you choose. In this program, a device wakes after four days, lists the rings that it missed, and finds the next.
+
 ```stet
 import local/tzrule { Alarm }
 
@@ -99,6 +106,8 @@ A `Ring` has its instant `at`, the local time that it was `due`, and `is_moved`,
 The time to find a ring doesn't depend on the span or the year. `rings` finds each as you ask for it, so any count is safe to pass, though `list()` needs the memory for all that it gives.
 
 ### Pausing an alarm
+A pause silences an alarm from one date to another, such as over a holiday.
+
 ```stet
 import local/tzrule { Alarm }
 
@@ -127,7 +136,6 @@ It prints `Paused from 2027-12-24 to 2028-01-03` and `Back on at 2028-01-04 06:4
 | `alarm.with_pause(first, last)` | A new `Alarm`, with this pause in place of any earlier one. Each date is `(year, month, day)`, in any `Year`, and the two may be the same. It's none if either doesn't exist, or the last is before the first. |
 | `alarm.pause` | Its `Pause`, or none. The `first` and `last` are each a `LocalDate`, with a `year`, `month` and `day`. |
 | `alarm.without_pause()` | A new `Alarm`, with no pause. |
-| `LocalDate.of(year, month, day)` | A `LocalDate`, or none if there's no such date. |
 
 The alarm isn't due from the first date to the last, both included, and those rings aren't made up afterwards. `next_ring`, `last_ring` and `rings` pass over the pause at once, however long it is, and it uses up none of a count. The due date is what counts, so a moved ring from another date may land within the pause. If two dates' rings would be one and only one date is paused, the other still rings, with its own due time.
 
@@ -188,31 +196,39 @@ fn main() {
 ```
 It prints `Equal with a pause: true` and `Equal without: true`.
 
-## The notation
-It's that of POSIX's `TZ` variable, with RFC 8536's wider transition times:
+## Avoiding panics in your own code
+Nothing panics inside the package, and a program that begins with `must not panic` can make any of its calls, so long as it checks its own numbers. If you don't check them, your code can panic in two ways.
 
-    name offset [name [offset] ,date[/time] ,date[/time]]
+**Passing an instant or a year that's out of range panics.** To fit in 64 bits, an `Instant` is within ±2^62 (about 146 billion years), and a `Year` is within ±150 billion. Check a number from outside with `Instant.of(n)` or `Year.of(n)`. Past the year ±146 billion, check an instant from `resolve` or `transitions` too, since it may be outside that range.
 
-| Part | Form |
-|-|-|
-| name | Three or more letters. In angle brackets it may have digits and signs too, as in `<+0530>`. |
-| offset | `[+-]hh[:mm[:ss]]`, up to 24:59:59, counted **westward**: `EST5` is UTC-5, and `JST-9` is UTC+9. Summer's is an hour ahead of standard time unless it's given. |
-| date | `Mm.w.d` is weekday d (0 is Sunday) in week w of month m, where week 5 is the last. `Jn` is day 1 to 365, never counting 29 February. A plain `n` is day 0 to 365, counting it. |
-| time | As an offset is written, up to 167:59:59 either way, on the clock as it was before the change. It's 02:00 unless it's given. |
+**Making a date or a time that doesn't exist panics.** That happens if you build a `LocalTime { … }` for 30 February from its fields. It can also happen when you change a field, as `local.month += 1` does on 31 January. So make a new one with `LocalTime.of`, and handle the none, as this program does. The same goes for a `LocalDate`, with `LocalDate.of`.
 
-Only spaces, tabs, carriage returns and line feeds are ignored around a line. Any other whitespace there, such as a form feed, a vertical tab or a no-break space, is refused, and so is any inside it.
+```stet
+import local/tzrule { LocalTime }
 
-A number may be padded with zeros to two digits, or three for a day of the year or a time's hour. That's stricter than C libraries are: `-0530`, `/0100` and `EST005` are refused, and not read as hours.
+fn a_month_later(local: LocalTime) -> LocalTime? {
+  (year, month) = if local.month < 12 { (local.year, local.month + 1) } else { (local.year + 1, 1) }
+  LocalTime.of(year, month, local.day, local.hour, local.minute, local.second)
+}
 
-That doesn't catch every missing colon. A time with no colon is a number of hours, and any up to 167 is allowed. So `/130` is 130 hours, which is over five days, and `/030` is 30 hours. For hours and minutes, write `/1:30` and `/0:30`.
-
-The first date starts summer time, and the second ends it. If the end comes first in the year, summer lasts until the next year's end. Summers that meet, as in `EST5EDT,0/0,J365/25`, give summer time all year. A summer name with no dates, such as a bare `EST5EDT`, is refused.
+fn main() {
+  for month in [1, 12] {
+    local = LocalTime.of(2027, month, 31, 6, 45) else continue
+    if a_month_later(local) is some(later) {
+      Console.print("Put off until {later}")
+    } else {
+      Console.print("The next month has no day {local.day}")
+    }
+  }
+}
+```
+It prints `The next month has no day 31` and `Put off until 2028-01-31 06:45:00`.
 
 ## What's proved
-These hold for every line, zone, instant, year, local time, alarm, pause and count.
+Stet's prover shows that these hold for every line, zone, instant, year, local time, alarm, pause and count.
 
 Lines:
-- `parse` accepts every line in the notation, and refuses every other with its first problem and that problem's position.
+- `parse` accepts every line in the notation, as src/notation.stet specifies it, and refuses every other with its first problem and that problem's position.
 - The zone has the line's names, offsets, dates and times. Offsets count westward. Summer is an hour ahead and changes at 02:00, unless the line says otherwise.
 - `Mm.w.d`, `Jn` and a plain `n` each pick the day that "The notation" describes.
 
@@ -238,17 +254,13 @@ Crashes and hangs:
 - Nothing panics inside the package, whatever the line says. `parse`, `Alarm.of`, `with_pause`, `without_pause`, a zone's calls and each step of `rings` always end.
 - A ring's instant is always a valid `Instant`. So is one from `resolve` or `transitions`, up to the year ±146 billion.
 
-## Where the proofs stop
-- The parser is proved to agree with a specification of the notation, src/notation.stet. That this matches the table in "The notation" is only tested.
-- Your own code can still panic, if it passes an `Instant` or a `Year` that's out of range, or makes a `LocalTime` or a `LocalDate` that doesn't exist, such as 30 February, by building one from its fields or by changing a field. Check your numbers with `Instant.of`, `Year.of`, `LocalTime.of` or `LocalDate.of`.
-- The proofs assume the claims of Stet's `std` and `scan`.
+The proofs assume the claims of Stet's `std` and `scan`.
 
 ## What's only tested
-- That the specification is the right one. Generated lines, with and without summer time and in any names and spelling, are compared with a slow model. Lines with typos and with numbers out of range are compared with a separately written judge. A wrong part in a generated line has to be reported with its problem and position.
-- That other software agrees. All 32 lines with summer time in the IANA database are compared with the C library's transitions for 2027 and 2028, and so are 8 lines with days of the year, seconds and the widest times. The calendar is compared with std's for the years 0 to 9999. glibc can differ on a line whose change falls outside its own year in UTC, or whose start and end swap places from one year to the next.
-- That the proofs describe the right series of rings. Generated alarms, with and without a pause, in generated zones are compared with a slow model, on any day, around each change of the clocks and at the ends of the range.
-- That a program which says `must not panic` can be released. test/every_call.sh adds the package to a new project, and releases one that makes every call on values from outside. `stet test --scripts` runs it.
-- That each example here is released under `must not panic` and runs as shown, and that "Saving an alarm" gives back an equal alarm, for generated alarms and pauses.
-- The defaults of `Alarm.of` and `LocalTime.of`, and that alarms with the same weekdays are equal in whatever order they're given.
-- That `rings` answers at once on the widest span, and that the longest pause is passed over at once. There's no proof of how long a call takes.
-- How a `LocalTime`, a `LocalDate` and a `ParseError` print.
+- Only tests show that src/notation.stet matches the table in "The notation". Generated lines, with and without summer time and in any names and spelling, are compared with a slow model. Lines with typos and with numbers out of range are compared with a separately written judge. A wrong part in a generated line has to be reported with its problem and position.
+- The package is compared with other software. All 32 lines with summer time in the IANA database are compared with the C library's transitions for 2027 and 2028, and so are 8 lines with days of the year, seconds and the widest times. The calendar is compared with std's for the years 0 to 9999.
+- Only tests show that the proofs describe the right series of rings. Generated alarms, with and without a pause, in generated zones are compared with a slow model, on any day, around each change of the clocks and at the ends of the range.
+- A script shows that a program which says `must not panic` can be released. test/every_call.sh adds the package to a new project, and releases one that makes every call on values from outside. `stet test --scripts` runs it.
+- Another script releases each example here under `must not panic`, and checks that it runs as shown. It also checks that "Saving an alarm" gives back an equal alarm, for generated alarms and pauses.
+- There's no proof of how long a call takes. Tests show that `rings` answers at once on the widest span, and that the longest pause is passed over at once.
+- Examples check the defaults of `Alarm.of` and `LocalTime.of`, that alarms with the same weekdays are equal in whatever order they're given, and how a `LocalTime`, a `LocalDate` and a `ParseError` print.
